@@ -41,7 +41,7 @@ pub fn Lump.new(vigor: Vigor, grams: Size) -> Lump {
   Lump { vigor, cooling: whole / (1 + grams.isqrt()) }
 }
 
-fn part(amount: Fraction, fraction: Fraction) -> Fraction { amount * fraction / whole }
+pub fn part(amount: Fraction, fraction: Fraction) -> Fraction { amount * fraction / whole }
 
 // Moves the given fraction of the way from one temperature to another.
 pub fn blend(from: Temperature, to: Temperature, fraction: Fraction) -> Temperature {

@@ -1,0 +1,139 @@
+// Follows one batch from the starter's feeding to the oven.
+import ./clock { Minute }
+import ./dough { Dough, Fraction, Lump, Temperature, blend, part, percent, whole }
+import ./kitchen { Kitchen, step_of }
+import ./recipe { Dilution, Share, Weights }
+import ./request { Request }
+import ./schedule { ColdRest, Routine, Times, minutes_per_load, preheat_minutes }
+import ./starter
+
+// What the planner is free to choose, apart from the times.
+pub data Method { share: Share, dilution: Dilution, water: Temperature, cold_rest: ColdRest }
+
+pub type Batch {
+  pub readonly method: Method,
+  pub readonly weights: Weights,
+  pub readonly routine: Routine,
+  kitchen: Kitchen,
+  jar: Lump,
+  bulk: Lump,
+  loaf: Lump,
+  prefermented: Fraction,  // the starter's part of the flour
+  starter_heat: Fraction,  // its part of the heat that it and the dry flour hold
+  water_heat: Fraction,    // the added water's part of the heat that the whole dough holds
+}
+
+// A gram of flour holds three sevenths of the heat that a gram of water does.
+fn heat_capacity(flour: Int, water: Int) -> Int { 3 * flour + 7 * water }
+
+// Returns none if the recipe can't be weighed out that way.
+pub fn Batch.of(request: Request, method: Method) -> Batch? {
+  recipe = request.recipe
+  weights = try recipe.weigh(method.share, method.dilution, request.starter.feeding)
+  starter_flour = recipe.flour - weights.mix.flour
+  starter_water = recipe.water - weights.mix.water
+
+  // The usual 2% of salt makes dough take a fifth longer.
+  salted_vigor = request.starter.vigor * recipe.flour / (recipe.flour + 10 * recipe.salt)
+  Batch {
+    method,
+    weights,
+    routine: Routine { cold_rest: method.cold_rest, oven_loads: request.oven_loads },
+    kitchen: request.kitchen,
+    jar: Lump(request.starter.vigor, weights.starter_grams()),
+    bulk: Lump(salted_vigor, recipe.dough_grams()),
+    loaf: Lump(salted_vigor, recipe.dough_grams() / recipe.loaves),
+    prefermented: whole * starter_flour / recipe.flour,
+    starter_heat: whole * heat_capacity(starter_flour, starter_water)
+      / heat_capacity(recipe.flour, starter_water),
+    water_heat: whole * heat_capacity(0, weights.mix.water)
+      / heat_capacity(recipe.flour, recipe.water),
+  }
+}
+
+// The starter at the start of step `now`, if it was fed at the start of step `fed`.
+fn Batch.jar_at(self, fed: Int, now: Int) -> Dough {
+  var jar = @just_fed(fed)
+  for step in fed..now { jar = @step_jar(jar, step) }
+  jar
+}
+
+pub fn Batch.just_fed(self, step: Int) -> Dough {
+  starter.just_fed(@weights.seed.grams(), @weights.starter_grams(), @kitchen.air(step))
+}
+
+pub fn Batch.step_jar(self, jar: Dough, step: Int) -> Dough { jar.step(@jar, @kitchen.air(step)) }
+
+fn Batch.mix(self, jar: Dough, step: Int) -> Dough {
+  without_water = blend(@kitchen.air(step), jar.temperature, @starter_heat)
+  Dough {
+    temperature: blend(without_water, @method.water, @water_heat),
+    yeast: part(jar.yeast, @prefermented),
+    acid: part(jar.acid, @prefermented),
+  }
+}
+
+fn Batch.is_in_fridge(self, chill: Minute, shape: Minute, step: Int) -> Bool {
+  match @routine.cold_rest {
+    :skip => false
+    :shaped => step_of(chill) <= step
+    :bulk => step_of(chill) <= step < step_of(shape)
+  }
+}
+
+fn Batch.step_dough(self, dough: Dough, times: Times, step: Int) -> Dough {
+  air = @kitchen.air(step, @is_in_fridge(times.chill, times.shape, step))
+  shaping = step_of(times.shape)
+  handled = if step == shaping { dough.shaped() } else { dough }
+  handled.step(if step < shaping { @bulk } else { @loaf }, air)
+}
+
+// Takes the dough as it is at `from`, and returns it as it will be at `to`.
+pub fn Batch.ferment(self, dough: Dough, times: Times, from: Minute, to: Minute) -> Dough {
+  var later = dough
+  for step in step_of(from)..step_of(to) { later = @step_dough(later, times, step) }
+  later
+}
+
+pub fn Batch.starter_at(self, times: Times, at: Minute) -> Dough {
+  @jar_at(step_of(times.feed), step_of(at))
+}
+
+pub fn Batch.dough_at(self, times: Times, at: Minute) -> Dough {
+  mixed = @mix(@starter_at(times, times.mix), step_of(times.mix))
+  @ferment(mixed, times, times.mix, at)
+}
+
+// Loaves that wait their turn for the oven keep fermenting where they are.
+pub fn Batch.last_load(self, times: Times) -> Minute {
+  times.bake + preheat_minutes + (@routine.oven_loads - 1) * minutes_per_load
+}
+
+// The moments that decide how the bread turns out.
+pub data Forecast { starter: Dough, at_shaping: Dough, first_load: Dough, last_load: Dough }
+
+pub fn Batch.forecast(self, times: Times) -> Forecast {
+  at_shaping = @dough_at(times, times.shape)
+  oven_is_hot = times.bake + preheat_minutes
+  first_load = @ferment(at_shaping, times, times.shape, oven_is_hot)
+  Forecast {
+    starter: @starter_at(times, times.mix),
+    at_shaping,
+    first_load,
+    last_load: @ferment(first_load, times, oven_is_hot, @last_load(times)),
+  }
+}
+
+pub fn is_ready_to_shape(dough: Dough) -> Bool { dough.gas >= 35 * percent }
+
+// A loaf has to have fermented enough, and to have risen again since it was shaped.
+pub fn is_ready_to_bake(loaf: Dough, at_shaping: Dough) -> Bool {
+  loaf.proof >= 65 * percent and loaf.gas - at_shaping.shaped().gas >= 20 * percent
+}
+
+pub fn Forecast.is_good(self) -> Bool {
+  starter.is_ripe(@starter)
+    and is_ready_to_shape(@at_shaping)
+    and is_ready_to_bake(@first_load, @at_shaping)
+    and not @last_load.is_overproofed()
+}

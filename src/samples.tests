@@ -1,0 +1,36 @@
+// What several modules' tests start from.
+import ./clock { Minute, day }
+import ./forecast { Method }
+import ./request { Request }
+import ./request_file
+import ./schedule { Times }
+
+// The example request, with some of its text replaced.
+pub fn example_with(changes: [(Str, Str)]) -> Request {
+  var text: Text = request_file.example
+  for (before, after) in changes {
+    if not text.contains(before) { panic("the example has changed") }
+    text = text.replace(before, after)
+  }
+
+  request_file.parse(text)
+}
+
+// A time in the example's week, such as "Sat 09:00".
+pub fn at(text: Str) -> Minute {
+  (clock.read_day(text[..3]) else panic("no day")) * day
+    + (clock.read_time(text[4..]) else panic("no time"))
+}
+
+// The way that most books make bread, at times that suit the example.
+pub const classic = Method { share: 20, dilution: 21, water: 30_000, cold_rest: :shaped }
+
+pub const classic_times = Times {
+  feed: at("Fri 19:00"),
+  mix: at("Sat 09:00"),
+  first_fold: at("Sat 10:15"),
+  second_fold: at("Sat 11:00"),
+  shape: at("Sat 17:00"),
+  chill: at("Sat 18:00"),
+  bake: at("Sun 08:00"),
+}
