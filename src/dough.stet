@@ -93,3 +93,14 @@ pub fn Dough.shaped(self) -> Dough { Dough { ..self, gas: @gas / 2 } }
 
 // From 6.0 for plain flour and water, down to 3.7.
 pub fn Dough.ph(self) -> F64 { 6.0 - 2.3 * (F64(@acid) / F64(whole)).sqrt() }
+
+// A dough that's as far along as each of two, in every way.
+pub fn furthest(a: Dough, b: Dough) -> Dough {
+  Dough {
+    temperature: max(a.temperature, b.temperature),
+    yeast: max(a.yeast, b.yeast),
+    acid: max(a.acid, b.acid),
+    proof: max(a.proof, b.proof),
+    gas: max(a.gas, b.gas),
+  }
+}

@@ -1,10 +1,10 @@
 // Follows one batch from the starter's feeding to the oven.
 import ./clock { Minute }
-import ./dough { Dough, Fraction, Lump, Temperature, blend, part, percent, whole }
+import ./dough { Dough, Fraction, Lump, Temperature, blend, furthest, part, percent, whole }
 import ./kitchen { Kitchen, step_of }
 import ./recipe { Dilution, Share, Weights }
 import ./request { Request }
-import ./schedule { ColdRest, Routine, Times, minutes_per_load, preheat_minutes }
+import ./schedule { ColdRest, Routine, Times, Windows, minutes_per_load, preheat_minutes }
 import ./starter
 
 // What the planner is free to choose, apart from the times.
@@ -136,4 +136,48 @@ pub fn Forecast.is_good(self) -> Bool {
     and is_ready_to_shape(@at_shaping)
     and is_ready_to_bake(@first_load, @at_shaping)
     and not @last_load.is_overproofed()
+}
+
+// A limit on how far the last load can ferment, whichever times are picked from the windows. Where
+// the baker has a choice, it keeps the furthest of the doughs that could result.
+pub fn Batch.worst_case(self, windows: Windows) -> Dough {
+  // Each mixing time is followed by itself. Merging them sooner would give the oldest dough the
+  // newest one's warm water, and rule out good plans.
+  last = step_of(windows.latest.mix)
+  var worst = @worst_loaf(windows, last)
+  for mixed in step_of(windows.earliest.mix)..last {
+    worst = furthest(worst, @worst_loaf(windows, mixed))
+  }
+
+  worst
+}
+
+fn Batch.worst_loaf(self, windows: Windows, mixed: Int) -> Dough {
+  var worst = @mix(@worst_jar(windows, mixed), mixed)
+  for step in mixed..step_of(@last_load(windows.latest)) {
+    worst = @worst_step(worst, windows, step)
+  }
+
+  worst
+}
+
+fn Batch.worst_jar(self, windows: Windows, now: Int) -> Dough {
+  first = step_of(windows.earliest.feed)
+  var worst = @just_fed(first)
+  for step in first..now {
+    worst = @step_jar(worst, step)
+    if step < step_of(windows.latest.feed) { worst = furthest(worst, @just_fed(step + 1)) }
+  }
+
+  worst
+}
+
+fn Batch.worst_step(self, worst: Dough, windows: Windows, step: Int) -> Dough {
+  is_surely_cold = @is_in_fridge(windows.latest.chill, windows.earliest.shape, step)
+  air = @kitchen.air(step, is_surely_cold)
+
+  // While it may or may not have been shaped, either size of lump could be the warmer.
+  largest = if step < step_of(windows.latest.shape) { @bulk } else { @loaf }
+  smallest = if step < step_of(windows.earliest.shape) { @bulk } else { @loaf }
+  furthest(worst.step(largest, air), worst.step(smallest, air))
 }

@@ -1,5 +1,6 @@
 import ./dough { degree }
-import ./samples { at, classic, classic_times, example_with }
+import ./samples { Lateness, at, classic, classic_times, example_with, pick }
+import ./schedule { Task }
 
 fn batch(method: Method, changes: [(Str, Str)] = []) -> Batch {
   Batch.of(example_with(changes), method) else panic("the example can be weighed")
@@ -50,4 +51,28 @@ test "a young starter, an early shaping or an early chill makes poor bread" {
     Times { ..classic_times, shape: at("Sat 15:30"), chill: at("Sat 15:50") },
   )
   expect not batch(classic).forecast(times).is_good()
+}
+
+test "with no choice of times, the worst case is the forecast" (cold_rest: ColdRest) {
+  tried = batch(Method { ..classic, cold_rest })
+  expect tried.worst_case(Windows.exactly(classic_times)).proof == tried.proof()
+}
+
+test "no choice of times passes the worst case" (
+  cold_rest: ColdRest,
+  water: Temperature,
+  widths: [u8; 7],
+  lateness: Lateness,
+) {
+  tried = batch(Method { ..classic, share: 10, cold_rest, water })
+  chill = if cold_rest == :bulk { at("Sat 12:00") } else { classic_times.chill }
+  var windows = Windows.exactly(Times { ..classic_times, chill })
+  for task in Task.all { windows.latest.at(task) += widths[Int(task)] }
+  expect tried.forecast(pick(windows, lateness)).last_load.proof <= tried.worst_case(windows).proof
+}
+
+test "with hour-long windows, the worst case is close to a real one" {
+  latest = Times { ..classic_times, feed: at("Fri 20:00"), mix: at("Sat 10:00") }
+  windows = Windows { earliest: Times { ..classic_times, shape: at("Sat 16:00") }, latest }
+  expect batch(classic).worst_case(windows).proof - batch(classic).proof() < 5 * percent
 }

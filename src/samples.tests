@@ -3,7 +3,7 @@ import ./clock { Minute, day }
 import ./forecast { Method }
 import ./request { Request }
 import ./request_file
-import ./schedule { Times }
+import ./schedule { Task, Times, Windows }
 
 // The example request, with some of its text replaced.
 pub fn example_with(changes: [(Str, Str)]) -> Request {
@@ -33,4 +33,16 @@ pub const classic_times = Times {
   shape: at("Sat 17:00"),
   chill: at("Sat 18:00"),
   bake: at("Sun 08:00"),
+}
+
+// For each task, how far through its window the baker starts it.
+pub type Lateness = [u8; 7]
+
+pub fn pick(windows: Windows, lateness: Lateness) -> Times {
+  var times = windows.earliest
+  for task in Task.all {
+    times.at(task) += windows.width(task) * lateness[Int(task)] / 255
+  }
+
+  times
 }
