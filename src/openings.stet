@@ -1,0 +1,63 @@
+// When each task could be done, as a table for the search to look up.
+import ./clock { Minute, Minutes, Period }
+import ./dough { step_minutes }
+import ./request { Request }
+import ./schedule { Routine, Task }
+
+pub type Openings {
+  routine: Routine,
+  ready: Period,
+  pub readonly start: Minute,
+  stretches: List<Period?>,  // For each step from `start`, the stretch of free time that it's in.
+}
+
+pub fn Openings.new(request: Request, routine: Routine) -> Openings {
+  start = request.start.round_up(step_minutes)
+  var stretches = List<Period?>(), from = start
+  while from < request.ready.to {
+    var to = from
+    while to < request.ready.to and request.diary.is_free(to, to + step_minutes) {
+      to += step_minutes
+    }
+
+    if to > from {
+      stretches.grow_by((to - from) / step_minutes, Period { from, to })
+    }
+
+    stretches.push(none)
+    from = to + step_minutes
+  }
+
+  Openings { routine, ready: request.ready, start, stretches }
+}
+
+// How much earlier and later a task could start.
+pub data Leeway { earlier: Minutes, later: Minutes }
+
+// Returns none if the task can't start at that step's first minute.
+pub fn Openings.leeway(self, task: Task, at: Minute) -> Leeway? {
+  stretch = try try @stretches.get((at - @start).floor_div(step_minutes))
+  var first = stretch.from, last = stretch.to - @routine.minutes(task)
+  if task is :bake {
+    first = max(first, @ready.from - @routine.gap(:bake))
+    last = min(last, @ready.to - @routine.gap(:bake))
+  }
+
+  if first <= at <= last { Leeway { earlier: at - first, later: last - at } } else { none }
+}
+
+pub fn Openings.fit(self, task: Task, at: Minute) -> Bool { @leeway(task, at) is not none }
+
+// The first time that the task fits, from `from` on.
+pub fn Openings.next(self, task: Task, from: Minute) -> Minute? {
+  for at in from..@ready.to by step_minutes {
+    if @fit(task, at) { return at }
+  }
+
+  none
+}
+
+// Whether this is the first or the last chance for a while.
+pub fn Openings.is_at_edge(self, task: Task, at: Minute) -> Bool {
+  @leeway(task, at) is some(leeway) and min(leeway.earlier, leeway.later) < step_minutes
+}
