@@ -58,11 +58,11 @@ fn Batch.jar_at(self, fed: Int, now: Int) -> Dough {
   jar
 }
 
-pub fn Batch.just_fed(self, step: Int) -> Dough {
+fn Batch.just_fed(self, step: Int) -> Dough {
   starter.just_fed(@weights.seed.grams(), @weights.starter_grams(), @kitchen.air(step))
 }
 
-pub fn Batch.step_jar(self, jar: Dough, step: Int) -> Dough { jar.step(@jar, @kitchen.air(step)) }
+fn Batch.step_jar(self, jar: Dough, step: Int) -> Dough { jar.step(@jar, @kitchen.air(step)) }
 
 fn Batch.mix(self, jar: Dough, step: Int) -> Dough {
   without_water = blend(@kitchen.air(step), jar.temperature, @starter_heat)

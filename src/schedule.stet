@@ -55,6 +55,10 @@ pub data Times {
   bake: Minute,
 }
 
+pub fn Times.all_at(at: Minute) -> Times {
+  Times { feed: at, mix: at, first_fold: at, second_fold: at, shape: at, chill: at, bake: at }
+}
+
 pub fn Times.at(self, task: Task) -> edit Minute {
   match task {
     :feed => @feed

@@ -40,5 +40,7 @@ pub fn TimedRise.calibrate(self) -> Starter? {
   Starter { vigor: enough, feeding: @feeding }
 }
 
-// A starter is ready once it has doubled, and until just past its peak.
-pub fn is_ripe(jar: Dough) -> Bool { jar.gas >= 100 * percent and jar.proof <= 200 * percent }
+pub fn is_past_its_peak(jar: Dough) -> Bool { jar.proof > 200 * percent }
+
+// A starter is ready once it has doubled.
+pub fn is_ripe(jar: Dough) -> Bool { jar.gas >= 100 * percent and not is_past_its_peak(jar) }

@@ -1,0 +1,256 @@
+// Tries starter shares, feedings, water temperatures and times, and drafts the ones that make good
+// bread. A draft has exact times, and is only a proposal until plan.stet accepts it.
+import parallel
+import ./clock { Minute, hour }
+import ./dough { Dough, Temperature, percent, step_minutes }
+import ./forecast { Batch, Forecast, Method, is_ready_to_bake, is_ready_to_shape }
+import ./openings { Openings }
+import ./penalty
+import ./recipe { Dilution, Share }
+import ./request { Request }
+import ./schedule { ColdRest, Routine, Task, Times }
+import ./starter
+
+const shares: [Share; 7] = [5, 10, 15, 20, 25, 30, 40]
+const dilutions: [Dilution; 4] = [3, 5, 11, 21]  // From 1:1:1 to 1:10:10.
+const waters: [Temperature; 5] = [12_000, 18_000, 24_000, 30_000, 36_000]
+const longest_stage = 48 * hour
+
+pub data Draft { method: Method, times: Times, penalty: Int }
+
+// What stopped the search, from the earliest stage to the latest.
+pub type Obstacle = no_time_to_bake | unweighable | no_ripe_starter | no_time_to_rise | overproofs
+
+pub fn Obstacle.or_later(self, other: Obstacle) -> Obstacle {
+  if Int(other) > Int(self) { other } else { self }
+}
+
+// The best draft for each mixing time, best first. The obstacle matters only if there are none.
+pub data Findings { drafts: List<Draft>, obstacle: Obstacle }
+
+pub fn search(request: Request, cold_rest: ColdRest) -> Findings {
+  routine = Routine { cold_rest, oven_loads: request.oven_loads }
+  openings = Openings(request, routine)
+  if openings.next(:bake, openings.start) is none {
+    return Findings { drafts: [], obstacle: :no_time_to_bake }
+  }
+
+  var mixes = List<Minute>()
+  for at in openings.start..request.ready.to by step_minutes {
+    if is_worth_trying(openings, :mix, at) { mixes.push(at) }
+  }
+
+  outcomes = parallel.map(mixes, mix => {
+    Attempt { request, openings, routine, mix, folds: fold_choices(openings, routine, mix) }.run()
+  })
+
+  var obstacle = Obstacle.unweighable
+  for outcome in outcomes { obstacle = obstacle.or_later(outcome.obstacle) }
+  drafts = outcomes.filter_map(outcome => outcome.best)
+  Findings { drafts: drafts.sorted_by(draft => draft.penalty), obstacle }
+}
+
+fn is_worth_trying(openings: Openings, task: Task, at: Minute) -> Bool {
+  openings.is_at_edge(task, at) or (at % 30 == 0 and openings.fit(task, at))
+}
+
+data Folds { first: Minute, second: Minute }
+
+// Ways to space the folds, from the soonest to the most relaxed.
+fn fold_choices(openings: Openings, routine: Routine, mix: Minute) -> List<Folds> {
+  [(0, 0), (15, 10), (30, 20), (45, 30)].filter_map(((first_slack, second_slack)) => {
+    first = try openings.next(:first_fold, mix + routine.gap(:mix) + first_slack)
+    second = try openings.next(:second_fold, first + routine.gap(:first_fold) + second_slack)
+    some(Folds { first, second })
+  })
+}
+
+// The search from one mixing time.
+type Attempt {
+  request: read Request,
+  openings: read Openings,
+  routine: Routine,
+  mix: Minute,
+  folds: List<Folds>,
+}
+
+type Outcome { best: Draft? = none, obstacle: Obstacle = :unweighable }
+
+fn Outcome.reach(edit self, obstacle: Obstacle) { @obstacle = @obstacle.or_later(obstacle) }
+
+// A bake that's decided up to `now`. The tasks that are still to come are parked at the deadline.
+data Progress { times: Times, now: Minute, dough: Dough, next_task_from: Minute }
+
+fn Attempt.run(self) -> Outcome {
+  var outcome = Outcome {}
+  for share in shares {
+    fed = @best_feeding(share, edit outcome) else continue
+    outcome.reach(:no_time_to_rise)
+    soonest = @folds.first() else continue
+    for water in waters {
+      batch = Batch.of(@request, Method { ..fed.method, water })
+        else panic("the water's temperature doesn't change the weights")
+      mixed = Progress {
+        times: fed.times,
+        now: @mix,
+        dough: batch.dough_at(fed.times, @mix),
+        next_task_from: soonest.second + @routine.gap(:second_fold),
+      }
+
+      @finish(batch, fed.jar, mixed, edit outcome)
+    }
+  }
+
+  outcome
+}
+
+data Fed { method: Method, times: Times, jar: Dough }
+
+// The feeding that has the starter nearest its peak at the mix, with room for a window.
+fn Attempt.best_feeding(self, share: Share, edit outcome: Outcome) -> Fed? {
+  var ripe = List<Fed>()
+  for dilution in dilutions {
+    method = Method { share, dilution, water: waters[0], cold_rest: @routine.cold_rest }
+    batch = Batch.of(@request, method) else continue
+    outcome.reach(:no_ripe_starter)
+    for age in @routine.gap(:feed)..=longest_stage by step_minutes {
+      feed = @mix - age
+      if not is_worth_trying(@openings, :feed, feed) { continue }
+      times = Times { ..Times.all_at(@request.ready.to), feed, mix: @mix }
+      jar = batch.starter_at(times, @mix)
+      if starter.is_past_its_peak(jar) { break }
+      if starter.is_ripe(jar) { ripe.push(Fed { method, times, jar }) }
+    }
+  }
+
+  ripe.min_by(fed => {
+    leeway = @openings.leeway(:feed, fed.times.feed) else panic("the feeding fits")
+    penalty.of_starter(fed.jar) + penalty.of_window(:feed, leeway.earlier + leeway.later)
+  })
+}
+
+// Tries each way to get a mixed dough to the oven.
+fn Attempt.finish(self, batch: Batch, jar: Dough, mixed: Progress, edit outcome: Outcome) {
+  for risen in @chill_if(:bulk, batch, mixed, edit outcome) {
+    for shaped in @chances(:shape, batch, risen, edit outcome, is_ready_to_shape) {
+      for proofing in @chill_if(:shaped, batch, shaped, edit outcome) {
+        for baked in @chances(
+          :bake,
+          batch,
+          proofing,
+          edit outcome,
+          loaf => is_ready_to_bake(loaf, shaped.dough),
+        ) {
+          forecast = Forecast {
+            starter: jar,
+            at_shaping: shaped.dough,
+            first_load: baked.dough,
+            last_load: batch.ferment(
+              baked.dough,
+              baked.times,
+              baked.now,
+              batch.last_load(baked.times),
+            ),
+          }
+
+          if forecast.last_load.is_overproofed() {
+            outcome.reach(:overproofs)
+            break
+          }
+
+          @keep_if_best(batch.method, baked.times, forecast, edit outcome)
+        }
+      }
+    }
+  }
+}
+
+fn Attempt.chill_if(
+  self,
+  cold_rest: ColdRest,
+  batch: Batch,
+  progress: Progress,
+  edit outcome: Outcome,
+) -> List<Progress> {
+  if @routine.cold_rest != cold_rest { return [progress] }
+  @chances(:chill, batch, progress, edit outcome, _ => true)
+}
+
+// Lets the dough ferment, and lists the times for the next task that differ enough to be worth
+// trying.
+fn Attempt.chances(
+  self,
+  task: Task,
+  batch: Batch,
+  progress: Progress,
+  edit outcome: Outcome,
+  is_ready: fn(Dough) -> Bool,
+) -> List<Progress> {
+  var chances = List<Progress>(), dough = progress.dough, now = progress.now
+  last = min(progress.now + longest_stage, @request.ready.to - @routine.gap(:bake))
+  for at in progress.next_task_from..=last by step_minutes {
+    handled = if task is :bake { at + schedule.preheat_minutes } else { at }
+    dough = batch.ferment(dough, progress.times, now, handled)
+    now = handled
+    if dough.is_overproofed() {
+      outcome.reach(:overproofs)
+      break
+    }
+
+    if not (is_ready(dough) and @openings.fit(task, at)) { continue }
+    is_much_the_same = chances.last() is some(previous)
+      and now - previous.now < hour
+      and dough.proof - previous.dough.proof < 4 * percent
+    if is_much_the_same and not @openings.is_at_edge(task, at) { continue }
+    var times = progress.times
+    times.at(task) = at
+    chances.push(Progress { times, now, dough, next_task_from: at + @routine.gap(task) })
+  }
+
+  chances
+}
+
+fn Attempt.keep_if_best(
+  self,
+  method: Method,
+  unfolded: Times,
+  forecast: Forecast,
+  edit outcome: Outcome,
+) {
+  to_beat = outcome.best?.penalty else Int.max_value()
+  for_bread = penalty.of_method(method) + penalty.of_forecast(forecast)
+  if for_bread >= to_beat { return }
+  times = @with_folds(unfolded)
+  total = for_bread + penalty.of_folds(times) + @crowding(times)
+  if total < to_beat { outcome.best = Draft { method, times, penalty: total } }
+}
+
+// Folds don't change the forecast, so they're placed last.
+fn Attempt.with_folds(self, times: Times) -> Times {
+  in_time =
+    @folds.filter(each => each.second + @routine.gap(:second_fold) <= min(times.shape, times.chill))
+  choices = in_time.map(each => Times { ..times, first_fold: each.first, second_fold: each.second })
+  choices.min_by(penalty.of_folds) else panic("room was left for the soonest folds")
+}
+
+// Guesses how narrow the windows will be. Neighboring tasks share the slack between them.
+fn Attempt.crowding(self, times: Times) -> Int {
+  tasks = @routine.tasks()
+  var total = 0, slack_before = longest_stage
+  for i, task in tasks {
+    slack_after = if tasks.get(i + 1) is some(next) {
+      (times.at(next) - times.at(task) - @routine.gap(task)) / 2
+    } else {
+      longest_stage
+    }
+
+    leeway = @openings.leeway(task, times.at(task)) else panic("each task was put where it fits")
+    total += penalty.of_window(
+      task,
+      min(leeway.earlier, slack_before) + min(leeway.later, slack_after),
+    )
+    slack_before = slack_after
+  }
+
+  total
+}

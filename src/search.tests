@@ -1,0 +1,36 @@
+import ./plan { Plan }
+import ./samples { at, example_with }
+import ./schedule { Windows }
+
+test "every draft is a safe plan, and makes good bread" {
+  request = example_with([])
+  drafts = search(request, each(ColdRest.all)).drafts
+  expect not drafts.is_empty()
+  for draft in drafts {
+    plan = Plan.of(request, draft.method, Windows.exactly(draft.times)) else panic("it's refused")
+    expect plan.batch.forecast(draft.times).is_good()
+  }
+}
+
+test "dough left through a warm day out gets little starter, and one mixed after it gets a lot" {
+  request = example_with([
+    ("11:30-15:00", "09:00-19:00"),
+    ("busy Sat 19:30-22:00", ""),
+    ("19C", "23C"),
+    ("22C at 16", "25C at 16"),
+  ])
+  drafts = search(request, :shaped).drafts
+  expect drafts.first_where(draft => draft.times.mix == at("Sat 07:00"))?.method.share == 5
+  expect drafts.first_where(draft => draft.times.mix == at("Sat 19:00"))?.method.share == 40
+}
+
+test "with no draft, it says how far it got" {
+  (before, after, obstacle) = each(
+    ("busy Sat 19:30-22:00", "busy Sun", Obstacle.no_time_to_bake),
+    ("flour 1000g", "flour 10g", Obstacle.unweighable),
+    ("Fri 18:00", "Sun 09:30", Obstacle.no_ripe_starter),
+    ("Fri 18:00", "Sat 22:00", Obstacle.no_time_to_rise),
+    ("Sat 11:30-15:00", "Sat 09:00-23:00", Obstacle.overproofs),
+  )
+  expect search(example_with([(before, after)]), :shaped) == Findings { drafts: [], obstacle }
+}
