@@ -92,6 +92,12 @@ pub fn Windows.exactly(times: Times) -> Windows { Windows { earliest: times, lat
 
 pub fn Windows.width(self, task: Task) -> Minutes { @latest.at(task) - @earliest.at(task) }
 
+pub fn Windows.middle(self) -> Times {
+  var times = @earliest
+  for task in Task.all { times.at(task) += @width(task) / 2 }
+  times
+}
+
 pub fn Windows.allow(self, times: Times) -> Bool {
   Task.all.all(task => @earliest.at(task) <= times.at(task) <= @latest.at(task))
 }

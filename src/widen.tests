@@ -1,0 +1,20 @@
+import ./samples { Lateness, at, classic, classic_times, example_with, pick }
+
+fn widened() -> Plan {
+  widen(Plan.of(example_with([]), classic, Windows.exactly(classic_times)) else panic("it's safe"))
+}
+
+test "every task gets a window, which stops short of the next blocked period" {
+  windows = widened().windows
+  expect Task.all.all(task => windows.width(task) >= 20)
+  expect windows.latest.second_fold <= at("Sat 11:25")
+}
+
+test "the bread is good wherever in the windows the baker lands" (bakers: List<Lateness>) {
+  plan = widened()
+  for lateness in bakers {
+    expect plan.batch.forecast(pick(plan.windows, lateness)).is_good()
+  }
+}
+
+expect extremes(widened().windows).size == 32
