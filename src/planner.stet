@@ -1,0 +1,40 @@
+// Finds the most forgiving plan for each kind of cold rest.
+import parallel
+import ./penalty
+import ./plan { Plan }
+import ./request { Request }
+import ./schedule { ColdRest, Windows }
+import ./search { Draft, Obstacle }
+import ./widen
+
+// Widening is slow, so only this many of the most promising drafts get it.
+const shortlist_size = 8
+
+// Returns the plans best first, or fails with what stood in the way.
+pub fn plans(request: Request, cold_rests: [ColdRest]) -> List<Plan> {
+  var found = List<Plan>(), obstacle = Obstacle.no_time_to_bake
+  for cold_rest in cold_rests {
+    findings = search.search(request, cold_rest)
+    obstacle = obstacle.or_later(findings.obstacle)
+    widened =
+      parallel.map(findings.drafts.first_items(shortlist_size), draft => finish(request, draft))
+    if widened.min_by(penalty_of) is some(best) { found.push(best) }
+  }
+
+  if found.is_empty() { fail obstacle }
+  found.sorted_by(penalty_of)
+}
+
+fn finish(request: Request, draft: Draft) -> Plan {
+  exact = Plan.of(request, draft.method, Windows.exactly(draft.times))
+    else panic("the search drafted a plan that breaks a rule")
+  widen.widen(exact)
+}
+
+fn penalty_of(plan: Plan) -> Int {
+  middle = plan.windows.middle()
+  penalty.of_method(plan.batch.method)
+    + penalty.of_forecast(plan.batch.forecast(middle))
+    + penalty.of_folds(middle)
+    + plan.batch.routine.tasks().sum(task => penalty.of_window(task, plan.windows.width(task)))
+}
