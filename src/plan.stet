@@ -44,5 +44,5 @@ pub fn Plan.of(request: Request, method: Method, windows: Windows) -> Plan? {
     and windows.are_in_order(batch.routine)
     and windows.avoid(request.diary, batch.routine)
     and not batch.worst_case(windows).is_overproofed()
-  if is_safe { Plan { request, batch, windows } } else { none }
+  if is_safe { Plan { request: copy request, batch, windows } } else { none }
 }

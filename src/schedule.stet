@@ -5,14 +5,14 @@ import ./recipe { Count }
 
 // `wait` is the least time from the end of a task to the start of the next. After the bake, it's
 // the time that the bread takes to cool.
-pub table Task | wait: Minutes {
-  feed         | 0
-  mix          | 20
-  first_fold   | 20
-  second_fold  | 20
-  shape        | 0
-  chill        | 180
-  bake         | 60
+pub table Task | wait: Minutes | title: Str {
+  feed         | 0             | "Feed the starter"
+  mix          | 20            | "Mix"
+  first_fold   | 20            | "Stretch and fold"
+  second_fold  | 20            | "Fold again"
+  shape        | 0             | "Shape"
+  chill        | 180           | "Into the fridge"
+  bake         | 60            | "Preheat and bake"
 }
 
 // When the dough goes in the fridge: not at all, as shaped loaves, or in bulk before it's shaped.

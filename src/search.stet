@@ -19,7 +19,13 @@ const longest_stage = 48 * hour
 pub data Draft { method: Method, times: Times, penalty: Int }
 
 // What stopped the search, from the earliest stage to the latest.
-pub type Obstacle = no_time_to_bake | unweighable | no_ripe_starter | no_time_to_rise | overproofs
+pub table Obstacle | advice: Str {
+  no_time_to_bake  | "You aren't free for long enough to preheat and bake. Try a wider `ready`."
+  unweighable      | "The recipe has too little flour or water to build a starter in whole grams."
+  no_ripe_starter  | "The starter can't be ripe when you're free to mix. Try an earlier `start`."
+  no_time_to_rise  | "The dough can't rise in time. Try an earlier `start` or a warmer spot."
+  overproofs       | "Any dough that rose in time would overproof. Free some hours, or keep it colder."
+}
 
 pub fn Obstacle.or_later(self, other: Obstacle) -> Obstacle {
   if Int(other) > Int(self) { other } else { self }

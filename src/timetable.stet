@@ -1,0 +1,105 @@
+// Words a plan for the baker.
+import unicode
+import ./clock { hour }
+import ./dough { percent }
+import ./plan { Plan }
+import ./schedule { Task, minutes_per_load, preheat_minutes }
+
+pub fn show(plan: Plan) -> Text {
+  [headline(plan), tasks(plan), outlook(plan), totals(plan)].join("\n")
+}
+
+fn headline(plan: Plan) -> Text {
+  until_cool = plan.batch.routine.gap(:bake)
+  ready =
+    clock.show_range(plan.windows.earliest.bake + until_cool, plan.windows.latest.bake + until_cool)
+  "{plan.request.recipe.loaves.with_noun("loaf", "loaves")}, ready to cut {ready}\n{summary(plan)}\n"
+}
+
+fn summary(plan: Plan) -> Text {
+  method = plan.batch.method
+  times = plan.windows.middle()
+  cold_rest = match method.cold_rest {
+    :skip => "no cold rest"
+    :shaped => "{hours(times.bake + preheat_minutes - times.chill)} in the fridge after shaping"
+    :bulk => "{hours(times.shape - times.chill)} in the fridge before shaping"
+  }
+
+  "{method.share}% starter, water at {plan.request.scale.show(method.water)}, {cold_rest}"
+}
+
+fn hours(minutes: Int) -> Text { "{(minutes + hour / 2) / hour} h" }
+
+fn tasks(plan: Plan) -> Text {
+  var rows = List<List<Text>>()
+  for task in plan.batch.routine.tasks() {
+    window = clock.show_range(plan.windows.earliest.at(task), plan.windows.latest.at(task))
+    rows.push([window, "{task.title} ({plan.batch.routine.minutes(task)} min)"])
+    for line in instructions(plan, task) { rows.push(["", "  {line}"]) }
+  }
+
+  "Start each task at any time in its window.\n\n{unicode.format_table(rows, [])}"
+}
+
+fn instructions(plan: Plan, task: Task) -> List<Text> {
+  weights = plan.batch.weights
+  recipe = plan.request.recipe
+  match task {
+    :feed => [
+      "{weights.seed.grams()} g starter, {weights.feed.flour} g flour, {weights.feed.water} g water at room temperature",
+    ]
+    :mix => [
+      "all {weights.starter_grams()} g of the fed starter, {weights.mix.flour} g flour, {recipe.salt} g salt,",
+      "{weights.mix.water} g water at {plan.request.scale.show(plan.batch.method.water)}",
+    ]
+    :first_fold | :second_fold | :chill => []
+    :shape => shaping_instructions(plan)
+    :bake => baking_instructions(plan)
+  }
+}
+
+fn shaping_instructions(plan: Plan) -> List<Text> {
+  rise = plan.batch.forecast(plan.windows.middle()).at_shaping.gas / percent
+  cold = if plan.batch.method.cold_rest is :bulk { " straight from the fridge" } else { "" }
+  [
+    "it should have risen by about {(rise + 2) / 5 * 5}%",
+    "shape it{cold}, and leave it on the counter",
+  ]
+}
+
+fn baking_instructions(plan: Plan) -> List<Text> {
+  loads = plan.batch.routine.oven_loads
+  batches = if loads == 1 { "for" } else { "{loads} loads of" }
+  var lines: List<Text> = [
+    "preheat for {preheat_minutes} min, then bake {batches} {minutes_per_load} min",
+  ]
+  if plan.batch.method.cold_rest is :shaped {
+    lines.push("keep each loaf in the fridge until it goes in")
+  }
+
+  lines + ["let the bread cool for {hours(Task.bake.wait)}"]
+}
+
+fn outlook(plan: Plan) -> Text {
+  loaf = plan.batch.forecast(plan.windows.middle()).last_load
+  worst = plan.batch.worst_case(plan.windows)
+  """
+    At the oven it should be {loaf.proof / percent}% proofed, with a pH of {loaf.ph().to_fixed(1)}. No choice of times
+    in these windows takes it past {worst.proof.ceil_div(percent)}%, and over 100% is overproofed.
+
+    """
+}
+
+fn totals(plan: Plan) -> Text {
+  weights = plan.batch.weights
+  rows: List<List<Text>> = [
+    ["", "Flour", "Water"],
+    grams_row("Old starter", weights.seed.flour, weights.seed.water),
+    grams_row("Feeding", weights.feed.flour, weights.feed.water),
+    grams_row("Mix", weights.mix.flour, weights.mix.water),
+    grams_row("Total", plan.request.recipe.flour, plan.request.recipe.water),
+  ]
+  unicode.format_table(rows, [:left, :right, :right])
+}
+
+fn grams_row(name: Str, flour: Int, water: Int) -> List<Text> { [name, "{flour} g", "{water} g"] }

@@ -1,0 +1,29 @@
+2 loaves, ready to cut Sun 11:00-13:00
+20% starter, water at 24C, 16 h in the fridge after shaping
+
+Start each task at any time in its window.
+
+Fri 20:45-22:45  Feed the starter (10 min)
+                   40 g starter, 80 g flour, 80 g water at room temperature
+Sat 07:30-08:30  Mix (20 min)
+                   all 200 g of the fed starter, 900 g flour, 20 g salt,
+                   620 g water at 24C
+Sat 09:15-09:45  Stretch and fold (5 min)
+Sat 10:15-10:45  Fold again (5 min)
+Sat 15:45-16:45  Shape (20 min)
+                   it should have risen by about 50%
+                   shape it, and leave it on the counter
+Sat 17:05-17:45  Into the fridge (5 min)
+Sun 07:45-09:45  Preheat and bake (135 min)
+                   preheat for 45 min, then bake 2 loads of 45 min
+                   keep each loaf in the fridge until it goes in
+                   let the bread cool for 1 h
+
+At the oven it should be 83% proofed, with a pH of 4.3. No choice of times
+in these windows takes it past 99%, and over 100% is overproofed.
+
+              Flour  Water
+Old starter    20 g   20 g
+Feeding        80 g   80 g
+Mix           900 g  620 g
+Total        1000 g  720 g
