@@ -11,16 +11,20 @@ import ./timetable
 // standard input is read if there's none.
 data Options {
   file: cli.File?,
-  example: Bool,  // print a FILE to start from
+  cold_rest: ColdRest?,  // skip the fridge, or chill the loaves or the bulk dough
+  example: Bool,         // print a FILE to start from
 }
 
-Options is cli.Cli { file as "FILE" }
+Options is cli.Cli { file as "FILE", cold_rest as "--cold-rest" }
 
 fn run(options: Options) -> Text {
   if options.example { return request_file.example }
   input = io.reader_or_stdin(options.file?.path()).read_all()
-  plans = planner.plans(request_file.parse(input.utf8_lossy()), ColdRest.all)
-  timetable.show(plans[0])
+  cold_rests = ColdRest.all.filter(each => options.cold_rest is none or options.cold_rest == each)
+  plans = planner.plans(request_file.parse(input.utf8_lossy()), cold_rests)
+  var sections: List<Text> = [timetable.show(plans[0])]
+  if plans.size > 1 { sections.push(timetable.alternatives(plans[1..])) }
+  sections.join("\n")
 }
 
 fn report(exit_code: u8, message: Str) -> u8 {

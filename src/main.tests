@@ -18,6 +18,15 @@ test "the example is planned from a file or from standard input" with scenarios 
   })
 }
 
+test "--cold-rest prints the plan that was offered under that name" with scenarios {
+  name = each("skip", "bulk")
+  with_tool(() => {
+    output = run_command("bake.txt --cold-rest {name}").stdout
+    expect example_timetable.contains("  {name}    {output.lines()[1]}\n")
+    expect output.contains("Into the fridge") == (name == "bulk")
+  })
+}
+
 test "a kitchen in Fahrenheit gets its water in Fahrenheit" with scenarios {
   input = request_file.example.replace("19C", "66.2F").replace("22C", "71.6F")
   with_tool(() => {

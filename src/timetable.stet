@@ -9,6 +9,15 @@ pub fn show(plan: Plan) -> Text {
   [headline(plan), tasks(plan), outlook(plan), totals(plan)].join("\n")
 }
 
+pub fn alternatives(plans: [Plan]) -> Text {
+  var text = "Other plans that fit, by their --cold-rest:\n"
+  for plan in plans {
+    text.add("  {plan.batch.method.cold_rest.name.pad_end(6)}  {summary(plan)}\n")
+  }
+
+  text
+}
+
 fn headline(plan: Plan) -> Text {
   until_cool = plan.batch.routine.gap(:bake)
   ready =

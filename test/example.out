@@ -27,3 +27,7 @@ Old starter    20 g   20 g
 Feeding        80 g   80 g
 Mix           900 g  620 g
 Total        1000 g  720 g
+
+Other plans that fit, by their --cold-rest:
+  skip    5% starter, water at 24C, no cold rest
+  bulk    10% starter, water at 36C, 11 h in the fridge before shaping
