@@ -27,6 +27,15 @@ test "--cold-rest prints the plan that was offered under that name" with scenari
   })
 }
 
+test "a task with almost no window is pointed out" with scenarios {
+  input = request_file.example + "busy Sun 09:20-14:00"
+  with_tool(() => {
+    output = run_command("", input: input).stdout
+    expect output.contains("Be on time for: Preheat and bake.\n")
+    expect output.contains("Sun 07:00-07:05  Preheat and bake")
+  })
+}
+
 test "a kitchen in Fahrenheit gets its water in Fahrenheit" with scenarios {
   input = request_file.example.replace("19C", "66.2F").replace("22C", "71.6F")
   with_tool(() => {

@@ -47,7 +47,14 @@ fn tasks(plan: Plan) -> Text {
     for line in instructions(plan, task) { rows.push(["", "  {line}"]) }
   }
 
-  "Start each task at any time in its window.\n\n{unicode.format_table(rows, [])}"
+  tight = plan.batch.routine.tasks().filter(task => plan.windows.width(task) < 15)
+  warning = if tight.is_empty() {
+    ""
+  } else {
+    "Be on time for: {tight.map(task => task.title).join(", ")}.\n"
+  }
+
+  "Start each task at any time in its window.\n{warning}\n{unicode.format_table(rows, [])}"
 }
 
 fn instructions(plan: Plan, task: Task) -> List<Text> {

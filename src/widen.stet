@@ -4,15 +4,23 @@ import ./penalty { ample_width }
 import ./plan { Plan }
 import ./schedule { Task, Times, Windows }
 
-// The tasks take turns, so that they share the slack. Windows end on quarter hours where they can.
+// Every task gets a little slack before any gets a lot. Windows end on quarter hours where they
+// can.
+table Round     | grain: Minutes | max_width: Minutes? {
+  a_little      | 5              | 15
+  quarter_hours | 15             | none
+  leftovers     | 5              | none
+}
+
+// In each round the tasks take turns, so that they share the slack.
 pub fn widen(take plan: Plan) -> Plan {
-  for grain in [15, 5] {
+  for round in Round.all {
     var has_grown = true
     while has_grown {
       has_grown = false
       for task in plan.batch.routine.tasks() {
         for side in Side.all {
-          plan = stretched(plan, task, side, grain) else continue
+          plan = stretched(plan, task, side, round) else continue
           has_grown = true
         }
       }
@@ -24,15 +32,16 @@ pub fn widen(take plan: Plan) -> Plan {
 
 type Side = later | earlier
 
-// Moves one end of a window out to the next multiple of `grain`.
-fn stretched(plan: Plan, task: Task, side: Side, grain: Minutes) -> Plan? {
+// Moves one end of a window out to the next multiple of the round's grain.
+fn stretched(plan: Plan, task: Task, side: Side, round: Round) -> Plan? {
+  grain = round.grain
   var windows = plan.windows
   match side {
     :later => windows.latest.at(task) = (windows.latest.at(task) + 1).round_up(grain)
     :earlier => windows.earliest.at(task) = (windows.earliest.at(task) - grain).round_up(grain)
   }
 
-  if windows.width(task) > ample_width(task) { return none }
+  if windows.width(task) > (round.max_width else ample_width(task)) { return none }
   wider = try Plan.of(plan.request, plan.batch.method, windows)
   if extremes(windows).all(times => wider.batch.forecast(times).is_good()) { wider } else { none }
 }
