@@ -1,6 +1,7 @@
 import cli
 import io
 import system
+import ./hourly
 import ./planner
 import ./request_file
 import ./schedule { ColdRest }
@@ -12,6 +13,7 @@ import ./timetable
 data Options {
   file: cli.File?,
   cold_rest: ColdRest?,  // skip the fridge, or chill the loaves or the bulk dough
+  hourly: Bool,          // also show the dough's temperature, yeast, pH and gas, hour by hour
   example: Bool,         // print a FILE to start from
 }
 
@@ -23,6 +25,7 @@ fn run(options: Options) -> Text {
   cold_rests = ColdRest.all.filter(each => options.cold_rest is none or options.cold_rest == each)
   plans = planner.plans(request_file.parse(input.utf8_lossy()), cold_rests)
   var sections: List<Text> = [timetable.show(plans[0])]
+  if options.hourly { sections.push(hourly.show(plans[0])) }
   if plans.size > 1 { sections.push(timetable.alternatives(plans[1..])) }
   sections.join("\n")
 }

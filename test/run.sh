@@ -21,6 +21,8 @@ expect_text() {
 "$PROGRAM" --example > bake.txt
 expect_exit 0 "$PROGRAM" bake.txt
 expect_text out '2 loaves, ready to cut Sun'
+expect_exit 0 "$PROGRAM" bake.txt --hourly
+expect_text out 'Yeast'
 
 echo 'busy Sun' >> bake.txt
 expect_exit 1 "$PROGRAM" bake.txt
