@@ -32,9 +32,11 @@ pub fn of_method(method: Method) -> Int {
 
 pub fn of_starter(jar: Dough) -> Int { miss(jar.proof, 135 * percent, 80 * percent) }
 
+pub fn of_shaping(dough: Dough) -> Int { miss(dough.gas, 55 * percent, 30 * percent) }
+
 pub fn of_forecast(forecast: Forecast) -> Int {
   of_starter(forecast.starter)
-    + miss(forecast.at_shaping.gas, 55 * percent, 30 * percent)
+    + of_shaping(forecast.at_shaping)
     + miss(forecast.first_load.proof, 82 * percent, 10 * percent)
 }
 

@@ -11,9 +11,10 @@ import ./request { Request }
 import ./schedule { ColdRest, Routine, Task, Times }
 import ./starter
 
-const shares: [Share; 7] = [5, 10, 15, 20, 25, 30, 40]
+// The usual choices come first, since a good draft lets the search skip worse ones.
+const shares: [Share; 7] = [20, 15, 25, 10, 30, 5, 40]
 const dilutions: [Dilution; 4] = [3, 5, 11, 21]  // From 1:1:1 to 1:10:10.
-const waters: [Temperature; 5] = [12_000, 18_000, 24_000, 30_000, 36_000]
+const waters: [Temperature; 5] = [24_000, 30_000, 18_000, 36_000, 12_000]
 const longest_stage = 48 * hour
 
 pub data Draft { method: Method, times: Times, penalty: Int }
@@ -82,6 +83,8 @@ type Attempt {
 
 type Outcome { best: Draft? = none, obstacle: Obstacle = :unweighable }
 
+fn Outcome.to_beat(self) -> Int { @best?.penalty else Int.max_value() }
+
 fn Outcome.reach(edit self, obstacle: Obstacle) { @obstacle = @obstacle.or_later(obstacle) }
 
 // A bake that's decided up to `now`. The tasks that are still to come are parked at the deadline.
@@ -137,8 +140,10 @@ fn Attempt.best_feeding(self, share: Share, edit outcome: Outcome) -> Fed? {
 
 // Tries each way to get a mixed dough to the oven.
 fn Attempt.finish(self, batch: Batch, jar: Dough, mixed: Progress, edit outcome: Outcome) {
+  so_far = penalty.of_method(batch.method) + penalty.of_starter(jar)
   for risen in @chill_if(:bulk, batch, mixed, edit outcome) {
     for shaped in @chances(:shape, batch, risen, edit outcome, is_ready_to_shape) {
+      if so_far + penalty.of_shaping(shaped.dough) >= outcome.to_beat() { continue }
       for proofing in @chill_if(:shaped, batch, shaped, edit outcome) {
         for baked in @chances(
           :bake,
@@ -223,12 +228,11 @@ fn Attempt.keep_if_best(
   forecast: Forecast,
   edit outcome: Outcome,
 ) {
-  to_beat = outcome.best?.penalty else Int.max_value()
   for_bread = penalty.of_method(method) + penalty.of_forecast(forecast)
-  if for_bread >= to_beat { return }
+  if for_bread >= outcome.to_beat() { return }
   times = @with_folds(unfolded)
   total = for_bread + penalty.of_folds(times) + @crowding(times)
-  if total < to_beat { outcome.best = Draft { method, times, penalty: total } }
+  if total < outcome.to_beat() { outcome.best = Draft { method, times, penalty: total } }
 }
 
 // Folds don't change the forecast, so they're placed last.
