@@ -2,6 +2,7 @@
 //
 // Everything but the trapped gas is monotonic: a dough that's warmer and further along than another
 // stays so. That lets one run put a limit on a whole range of timings, so keep it true.
+part proofs/dough
 
 pub const step_minutes = 5
 
@@ -31,6 +32,13 @@ pub data Dough {
 }
 
 pub fn Dough.is_overproofed(self) -> Bool { @proof > 100 * percent }
+
+pub spec fn Dough.is_no_further_than(self, other: Dough) -> Bool {
+  @temperature <= other.temperature
+    and @yeast <= other.yeast
+    and @acid <= other.acid
+    and @proof <= other.proof
+}
 
 // A lump of dough: how fast it ferments, and how much of the gap to the air's temperature it closes
 // in a step.

@@ -7,6 +7,8 @@ import ./request { Request }
 import ./schedule { ColdRest, Routine, Times, Windows, minutes_per_load, preheat_minutes }
 import ./starter
 
+part proofs/forecast
+
 // What the planner is free to choose, apart from the times.
 pub data Method { share: Share, dilution: Dilution, water: Temperature, cold_rest: ColdRest }
 
@@ -53,6 +55,8 @@ pub fn Batch.of(request: Request, method: Method) -> Batch? {
 
 // The starter at the start of step `now`, if it was fed at the start of step `fed`.
 fn Batch.jar_at(self, fed: Int, now: Int) -> Dough {
+  claim result == @jar_by(fed, now)
+
   var jar = @just_fed(fed)
   for step in fed..now { jar = @step_jar(jar, step) }
   jar
@@ -90,6 +94,8 @@ fn Batch.step_dough(self, dough: Dough, times: Times, step: Int) -> Dough {
 
 // Takes the dough as it is at `from`, and returns it as it will be at `to`.
 pub fn Batch.ferment(self, dough: Dough, times: Times, from: Minute, to: Minute) -> Dough {
+  claim result == @dough_by(dough, times, step_of(from), step_of(to))
+
   var later = dough
   for step in step_of(from)..step_of(to) { later = @step_dough(later, times, step) }
   later
@@ -100,6 +106,8 @@ pub fn Batch.starter_at(self, times: Times, at: Minute) -> Dough {
 }
 
 pub fn Batch.dough_at(self, times: Times, at: Minute) -> Dough {
+  claim result == @loaf_by(times, step_of(at))
+
   mixed = @mix(@starter_at(times, times.mix), step_of(times.mix))
   @ferment(mixed, times, times.mix, at)
 }
@@ -141,6 +149,10 @@ pub fn Forecast.is_good(self) -> Bool {
 // A limit on how far the last load can ferment, whichever times are picked from the windows. Where
 // the baker has a choice, it keeps the furthest of the doughs that could result.
 pub fn Batch.worst_case(self, windows: Windows) -> Dough {
+  claim every mixed in step_of(windows.earliest.mix)..=step_of(windows.latest.mix) {
+    @worst_loaf_by(windows, mixed, step_of(@last_load(windows.latest))).proof <= result.proof
+  }
+
   // Each mixing time is followed by itself. Merging them sooner would give the oldest dough the
   // newest one's warm water, and rule out good plans.
   last = step_of(windows.latest.mix)
@@ -153,6 +165,8 @@ pub fn Batch.worst_case(self, windows: Windows) -> Dough {
 }
 
 fn Batch.worst_loaf(self, windows: Windows, mixed: Int) -> Dough {
+  claim result == @worst_loaf_by(windows, mixed, step_of(@last_load(windows.latest)))
+
   var worst = @mix(@worst_jar(windows, mixed), mixed)
   for step in mixed..step_of(@last_load(windows.latest)) {
     worst = @worst_step(worst, windows, step)
@@ -162,6 +176,8 @@ fn Batch.worst_loaf(self, windows: Windows, mixed: Int) -> Dough {
 }
 
 fn Batch.worst_jar(self, windows: Windows, now: Int) -> Dough {
+  claim result == @worst_jar_by(windows, now)
+
   first = step_of(windows.earliest.feed)
   var worst = @just_fed(first)
   for step in first..now {

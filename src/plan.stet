@@ -19,6 +19,11 @@ pub type Plan {
         and @request.ready.from <= times.bake + @batch.routine.gap(:bake) <= @request.ready.to
     }
   }
+  claim every times: Times {
+    if @windows.allow(times) {
+      not @batch.dough_at(times, @batch.last_load(times)).is_overproofed()
+    }
+  }
   // The order again, as a baker would put it, in case a routine lists its tasks wrongly.
   claim every times: Times {
     if @windows.allow(times) {
@@ -44,5 +49,15 @@ pub fn Plan.of(request: Request, method: Method, windows: Windows) -> Plan? {
     and windows.are_in_order(batch.routine)
     and windows.avoid(request.diary, batch.routine)
     and not batch.worst_case(windows).is_overproofed()
-  if is_safe { Plan { request: copy request, batch, windows } } else { none }
+  if not is_safe { return none }
+
+  prove every times: Times {
+    if windows.allow(times) {
+      not batch.dough_at(times, batch.last_load(times)).is_overproofed()
+    }
+  } by {
+    forecast.worst_case_covers(batch, windows, times)
+  }
+
+  Plan { request: copy request, batch, windows }
 }

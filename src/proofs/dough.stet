@@ -1,0 +1,57 @@
+// Why a dough that's behind another stays behind it.
+part of dough
+
+pub proof fn part_is_monotonic(a: Fraction, b: Fraction, x: Fraction, y: Fraction) {
+  require a <= b, x <= y
+  claim part(a, x) <= part(b, y)
+}
+
+pub proof fn blend_is_monotonic(
+  a: Temperature,
+  b: Temperature,
+  x: Temperature,
+  y: Temperature,
+  fraction: Fraction,
+) {
+  require a <= b, x <= y
+  claim blend(a, x, fraction) <= blend(b, y, fraction)
+}
+
+proof fn pace_is_monotonic(vigor: Vigor, a: Temperature, b: Temperature) {
+  require a <= b
+  claim yeast_pace(vigor, a) <= yeast_pace(vigor, b)
+  claim bacteria_pace(vigor, a) <= bacteria_pace(vigor, b)
+}
+
+proof fn growth_is_monotonic(a: Fraction, b: Fraction, x: Fraction, y: Fraction) {
+  require a <= b, x <= y
+  claim grow(a, x) <= grow(b, y)
+
+  // A larger population may grow by less, but never by so much less that it's overtaken.
+  prove part(a, whole - a) <= part(b, whole - b) + (b - a)
+  prove grow(a, x) <= grow(b, x)
+
+  part_is_monotonic(part(b, whole - b), part(b, whole - b), x, y)
+}
+
+pub proof fn step_is_monotonic(
+  a: Dough,
+  b: Dough,
+  lump: Lump,
+  cool: Temperature,
+  warm: Temperature,
+) {
+  require a.is_no_further_than(b), cool <= warm
+  claim a.step(lump, cool).is_no_further_than(b.step(lump, warm))
+
+  (yeast_a, yeast_b) =
+    (yeast_pace(lump.vigor, a.temperature), yeast_pace(lump.vigor, b.temperature))
+  (acid_a, acid_b) =
+    (bacteria_pace(lump.vigor, a.temperature), bacteria_pace(lump.vigor, b.temperature))
+  blend_is_monotonic(a.temperature, b.temperature, cool, warm, lump.cooling)
+  pace_is_monotonic(lump.vigor, a.temperature, b.temperature)
+  growth_is_monotonic(a.yeast, b.yeast, yeast_a, yeast_b)
+  growth_is_monotonic(a.acid, b.acid, acid_a, acid_b)
+  part_is_monotonic(a.yeast, b.yeast, yeast_a, yeast_b)
+  part_is_monotonic(a.acid, b.acid, acid_a, acid_b)
+}

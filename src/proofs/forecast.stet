@@ -1,0 +1,155 @@
+// Why the worst case covers every choice of times: it starts level with the real dough or ahead of
+// it, and no step lets the real one overtake.
+part of forecast
+
+// The four loops of forecast.stet as recursions, for the inductions below.
+
+spec fn Batch.jar_by(self, fed: Step, now: Step) -> Dough {
+  decreases now - fed
+
+  if now <= fed { @just_fed(fed) } else { @step_jar(@jar_by(fed, now - 1), now - 1) }
+}
+
+spec fn Batch.dough_by(self, start: Dough, times: Times, from: Step, now: Step) -> Dough {
+  decreases now - from
+
+  if now <= from {
+    start
+  } else {
+    @step_dough(@dough_by(start, times, from, now - 1), times, now - 1)
+  }
+}
+
+spec fn Batch.worst_jar_by(self, windows: Windows, now: Step) -> Dough {
+  decreases now - step_of(windows.earliest.feed)
+
+  first = step_of(windows.earliest.feed)
+  if now <= first { return @just_fed(first) }
+  worst = @step_jar(@worst_jar_by(windows, now - 1), now - 1)
+  if now <= step_of(windows.latest.feed) { furthest(worst, @just_fed(now)) } else { worst }
+}
+
+spec fn Batch.worst_loaf_by(self, windows: Windows, mixed: Step, now: Step) -> Dough {
+  decreases now - mixed
+
+  if now <= mixed { return @mix(@worst_jar_by(windows, mixed), mixed) }
+  @worst_step(@worst_loaf_by(windows, mixed, now - 1), windows, now - 1)
+}
+
+// A proof's integers have no limit, and the code's do.
+type Step = Int where Int.min_value() <= it <= Int.max_value()
+
+proof fn jar_is_covered(batch: Batch, windows: Windows, fed: Step, now: Step) {
+  require step_of(windows.earliest.feed) <= fed <= step_of(windows.latest.feed), fed <= now
+  claim batch.jar_by(fed, now).is_no_further_than(batch.worst_jar_by(windows, now))
+  decreases now - fed
+
+  if now > fed {
+    jar_is_covered(batch, windows, fed, now - 1)
+    air = batch.kitchen.air(now - 1)
+    dough.step_is_monotonic(
+      batch.jar_by(fed, now - 1),
+      batch.worst_jar_by(windows, now - 1),
+      batch.jar,
+      air,
+      air,
+    )
+  }
+}
+
+proof fn mix_is_covered(batch: Batch, jar: Dough, worst: Dough, step: Step) {
+  require jar.is_no_further_than(worst)
+  claim batch.mix(jar, step).is_no_further_than(batch.mix(worst, step))
+
+  air = batch.kitchen.air(step)
+  water = batch.method.water
+  dough.blend_is_monotonic(air, air, jar.temperature, worst.temperature, batch.starter_heat)
+  dough.blend_is_monotonic(
+    blend(air, jar.temperature, batch.starter_heat),
+    blend(air, worst.temperature, batch.starter_heat),
+    water,
+    water,
+    batch.water_heat,
+  )
+  dough.part_is_monotonic(jar.yeast, worst.yeast, batch.prefermented, batch.prefermented)
+  dough.part_is_monotonic(jar.acid, worst.acid, batch.prefermented, batch.prefermented)
+}
+
+proof fn step_is_covered(
+  batch: Batch,
+  windows: Windows,
+  times: Times,
+  real: Dough,
+  worst: Dough,
+  step: Step,
+) {
+  require windows.allow(times), real.is_no_further_than(worst)
+  claim batch.step_dough(real, times, step)
+    .is_no_further_than(batch.worst_step(worst, windows, step))
+
+  shaping = step_of(times.shape)
+  dough.step_is_monotonic(
+    if step == shaping { real.shaped() } else { real },
+    worst,
+    if step < shaping { batch.bulk } else { batch.loaf },
+    batch.kitchen.air(step, batch.is_in_fridge(times.chill, times.shape, step)),
+    batch.kitchen.air(step, batch.is_in_fridge(windows.latest.chill, windows.earliest.shape, step)),
+  )
+}
+
+spec fn Batch.loaf_by(self, times: Times, now: Step) -> Dough {
+  mixed = step_of(times.mix)
+  @dough_by(@mix(@jar_by(step_of(times.feed), mixed), mixed), times, mixed, now)
+}
+
+proof fn loaf_is_covered(batch: Batch, windows: Windows, times: Times, now: Step) {
+  require windows.allow(times), times.feed <= times.mix
+  claim batch.loaf_by(times, now)
+    .is_no_further_than(batch.worst_loaf_by(windows, step_of(times.mix), now))
+  decreases now - step_of(times.mix)
+
+  (fed, mixed) = (step_of(times.feed), step_of(times.mix))
+  if now <= mixed {
+    jar_is_covered(batch, windows, fed, mixed)
+    mix_is_covered(batch, batch.jar_by(fed, mixed), batch.worst_jar_by(windows, mixed), mixed)
+  } else {
+    loaf_is_covered(batch, windows, times, now - 1)
+    step_is_covered(
+      batch,
+      windows,
+      times,
+      batch.loaf_by(times, now - 1),
+      batch.worst_loaf_by(windows, mixed, now - 1),
+      now - 1,
+    )
+  }
+}
+
+proof fn proof_only_grows(batch: Batch, windows: Windows, mixed: Step, now: Step, later: Step) {
+  require now <= later
+  claim batch.worst_loaf_by(windows, mixed, now).proof
+    <= batch.worst_loaf_by(windows, mixed, later).proof
+  decreases later - now
+
+  if now < later { proof_only_grows(batch, windows, mixed, now, later - 1) }
+}
+
+pub proof fn worst_case_covers(batch: Batch, windows: Windows, times: Times) {
+  require windows.allow(times), times.feed <= times.mix
+  require windows.latest.bake + batch.routine.gap(:bake) <= Int.max_value()
+  claim batch.dough_at(times, batch.last_load(times)).proof <= batch.worst_case(windows).proof
+
+  mixed = step_of(times.mix)
+  oven = step_of(batch.last_load(times))
+  latest_oven = step_of(batch.last_load(windows.latest))
+  loaf_is_covered(batch, windows, times, oven)
+  proof_only_grows(batch, windows, mixed, oven, latest_oven)
+  prove step_of(windows.earliest.mix) <= mixed <= step_of(windows.latest.mix)
+  prove batch.worst_loaf_by(windows, mixed, latest_oven).proof <= batch.worst_case(windows).proof
+  prove batch.loaf_by(times, oven).proof <= batch.worst_loaf_by(windows, mixed, latest_oven).proof
+  dough_is_loaf(batch, times, batch.last_load(times))
+}
+
+proof fn dough_is_loaf(batch: Batch, times: Times, at: Step) {
+  claim batch.dough_at(times, at) == batch.loaf_by(times, step_of(at))
+}
