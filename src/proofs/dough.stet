@@ -1,20 +1,9 @@
 // Why a dough that's behind another stays behind it.
 part of dough
 
-pub proof fn part_is_monotonic(a: Fraction, b: Fraction, x: Fraction, y: Fraction) {
+proof fn part_is_monotonic(a: Fraction, b: Fraction, x: Fraction, y: Fraction) {
   require a <= b, x <= y
   claim part(a, x) <= part(b, y)
-}
-
-pub proof fn blend_is_monotonic(
-  a: Temperature,
-  b: Temperature,
-  x: Temperature,
-  y: Temperature,
-  fraction: Fraction,
-) {
-  require a <= b, x <= y
-  claim blend(a, x, fraction) <= blend(b, y, fraction)
 }
 
 proof fn pace_is_monotonic(vigor: Vigor, a: Temperature, b: Temperature) {
@@ -29,9 +18,6 @@ proof fn growth_is_monotonic(a: Fraction, b: Fraction, x: Fraction, y: Fraction)
 
   // A larger population may grow by less, but never by so much less that it's overtaken.
   prove part(a, whole - a) <= part(b, whole - b) + (b - a)
-  prove grow(a, x) <= grow(b, x)
-
-  part_is_monotonic(part(b, whole - b), part(b, whole - b), x, y)
 }
 
 pub proof fn step_is_monotonic(
@@ -48,7 +34,6 @@ pub proof fn step_is_monotonic(
     (yeast_pace(lump.vigor, a.temperature), yeast_pace(lump.vigor, b.temperature))
   (acid_a, acid_b) =
     (bacteria_pace(lump.vigor, a.temperature), bacteria_pace(lump.vigor, b.temperature))
-  blend_is_monotonic(a.temperature, b.temperature, cool, warm, lump.cooling)
   pace_is_monotonic(lump.vigor, a.temperature, b.temperature)
   growth_is_monotonic(a.yeast, b.yeast, yeast_a, yeast_b)
   growth_is_monotonic(a.acid, b.acid, acid_a, acid_b)

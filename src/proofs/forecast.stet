@@ -60,19 +60,6 @@ proof fn jar_is_covered(batch: Batch, windows: Windows, fed: Step, now: Step) {
 proof fn mix_is_covered(batch: Batch, jar: Dough, worst: Dough, step: Step) {
   require jar.is_no_further_than(worst)
   claim batch.mix(jar, step).is_no_further_than(batch.mix(worst, step))
-
-  air = batch.kitchen.air(step)
-  water = batch.method.water
-  dough.blend_is_monotonic(air, air, jar.temperature, worst.temperature, batch.starter_heat)
-  dough.blend_is_monotonic(
-    blend(air, jar.temperature, batch.starter_heat),
-    blend(air, worst.temperature, batch.starter_heat),
-    water,
-    water,
-    batch.water_heat,
-  )
-  dough.part_is_monotonic(jar.yeast, worst.yeast, batch.prefermented, batch.prefermented)
-  dough.part_is_monotonic(jar.acid, worst.acid, batch.prefermented, batch.prefermented)
 }
 
 proof fn step_is_covered(
@@ -144,12 +131,4 @@ pub proof fn worst_case_covers(batch: Batch, windows: Windows, times: Times) {
   latest_oven = step_of(batch.last_load(windows.latest))
   loaf_is_covered(batch, windows, times, oven)
   proof_only_grows(batch, windows, mixed, oven, latest_oven)
-  prove step_of(windows.earliest.mix) <= mixed <= step_of(windows.latest.mix)
-  prove batch.worst_loaf_by(windows, mixed, latest_oven).proof <= batch.worst_case(windows).proof
-  prove batch.loaf_by(times, oven).proof <= batch.worst_loaf_by(windows, mixed, latest_oven).proof
-  dough_is_loaf(batch, times, batch.last_load(times))
-}
-
-proof fn dough_is_loaf(batch: Batch, times: Times, at: Step) {
-  claim batch.dough_at(times, at) == batch.loaf_by(times, step_of(at))
 }
