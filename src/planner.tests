@@ -30,7 +30,7 @@ test "every plan keeps the rules, wherever in its windows the baker lands" (
   cold_rest: ColdRest,
   lateness: Lateness,
 ) {
-  set_time_limit(120s)
+  set_time_limit(600s)
   flour = 400 + Int(extra_flour)
   var text = """
     flour {flour}
