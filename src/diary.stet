@@ -10,6 +10,10 @@ pub spec fn Diary.blocks(self, minute: Minute) -> Bool {
   }
 }
 
+pub spec fn Diary.spares(self, from: Minute, length: Minutes) -> Bool {
+  every minute in from..from + length { not @blocks(minute) }
+}
+
 // Whether the baker is free from `from` until just before `to`.
 pub fn Diary.is_free(self, from: Minute, to: Minute) -> Bool {
   claim if result {

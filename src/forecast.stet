@@ -28,8 +28,26 @@ pub type Batch {
 // A gram of flour holds three sevenths of the heat that a gram of water does.
 fn heat_capacity(flour: Int, water: Int) -> Int { 3 * flour + 7 * water }
 
+// It's this baker's dough: their flour and water, their starter, their kitchen and their oven.
+pub spec fn Batch.is_for(self, request: Request) -> Bool {
+  recipe = request.recipe
+  @weights.adds_up_to(recipe)
+    and @weights.starter_grams() == recipe.flour * @method.share / 100
+    and @kitchen == request.kitchen
+    and @routine.oven_loads == request.oven_loads
+    and @routine.cold_rest == @method.cold_rest
+    and @jar == Lump(request.starter.vigor, @weights.starter_grams())
+    and @bulk.vigor == @jar.vigor * recipe.flour / (recipe.flour + 10 * recipe.salt)
+    and @bulk == Lump(@bulk.vigor, recipe.flour + recipe.water + recipe.salt)
+    and @loaf == Lump(@bulk.vigor, (recipe.flour + recipe.water + recipe.salt) / recipe.loaves)
+}
+
 // Returns none if the recipe can't be weighed out that way.
 pub fn Batch.of(request: Request, method: Method) -> Batch? {
+  claim if result is some(batch) { batch.method == method and batch.is_for(request) }
+  claim result?.weights
+    == request.recipe.weigh(method.share, method.dilution, request.starter.feeding)
+
   recipe = request.recipe
   weights = try recipe.weigh(method.share, method.dilution, request.starter.feeding)
   starter_flour = recipe.flour - weights.mix.flour
@@ -114,6 +132,9 @@ pub fn Batch.dough_at(self, times: Times, at: Minute) -> Dough {
 
 // Loaves that wait their turn for the oven keep fermenting where they are.
 pub fn Batch.last_load(self, times: Times) -> Minute {
+  // The last load comes out just as the bake ends.
+  claim result + minutes_per_load == times.bake + @routine.minutes(:bake)
+
   times.bake + preheat_minutes + (@routine.oven_loads - 1) * minutes_per_load
 }
 

@@ -1,4 +1,5 @@
 // A plan that may be offered to the baker. The search proposes plans, and this module decides.
+import ./dough { percent }
 import ./forecast { Batch, Method }
 import ./request { Request }
 import ./schedule { Task, Times, Windows }
@@ -9,6 +10,7 @@ pub type Plan {
   pub readonly windows: Windows,
 }
   claim @batch.weights.adds_up_to(@request.recipe)
+  claim @batch.is_for(@request) and Batch.of(@request, @batch.method) == @batch
   // No window is empty, so the claims below are about something.
   claim @windows.allow(@windows.earliest)
   claim every times: Times {
@@ -22,6 +24,27 @@ pub type Plan {
   claim every times: Times {
     if @windows.allow(times) {
       not @batch.dough_at(times, @batch.last_load(times)).is_overproofed()
+    }
+  }
+  // Overproofing again, for each load that the baker's own oven needs, in case `last_load` is
+  // wrong.
+  claim every times: Times {
+    if @windows.allow(times) {
+      every load in 1..=@request.oven_loads {
+        @batch.dough_at(times, times.bake + 45 * load).proof <= 100 * percent
+      }
+    }
+  }
+  // The diary again, in case a routine leaves a task out or cuts one short.
+  claim every times: Times {
+    if @windows.allow(times) {
+      @request.diary.spares(times.feed, 10)
+        and @request.diary.spares(times.mix, 20)
+        and @request.diary.spares(times.first_fold, 5)
+        and @request.diary.spares(times.second_fold, 5)
+        and @request.diary.spares(times.shape, 20)
+        and (@batch.method.cold_rest is :skip or @request.diary.spares(times.chill, 5))
+        and @request.diary.spares(times.bake, 45 + 45 * @request.oven_loads)
     }
   }
   // The order again, as a baker would put it, in case a routine lists its tasks wrongly.
@@ -38,7 +61,9 @@ pub type Plan {
 
 // Returns none if some choice of times from the windows could break a rule.
 pub fn Plan.of(request: Request, method: Method, windows: Windows) -> Plan? {
-  claim if result is some(plan) { plan.request == request and plan.windows == windows }
+  claim if result is some(plan) {
+    plan.request == request and plan.batch.method == method and plan.windows == windows
+  }
 
   batch = try Batch.of(request, method)
   until_cool = batch.routine.gap(:bake)
@@ -56,7 +81,21 @@ pub fn Plan.of(request: Request, method: Method, windows: Windows) -> Plan? {
       not batch.dough_at(times, batch.last_load(times)).is_overproofed()
     }
   } by {
-    forecast.worst_case_covers(batch, windows, times)
+    forecast.worst_case_covers(batch, windows, times, batch.last_load(times))
+  }
+
+  prove every times: Times {
+    if windows.allow(times) {
+      every load in 1..=request.oven_loads {
+        batch.dough_at(times, times.bake + 45 * load).proof <= 100 * percent
+      }
+    }
+  } by {
+    prove every load in 1..=request.oven_loads {
+      batch.dough_at(times, times.bake + 45 * load).proof <= 100 * percent
+    } by {
+      forecast.worst_case_covers(batch, windows, times, times.bake + 45 * load)
+    }
   }
 
   Plan { request: copy request, batch, windows }

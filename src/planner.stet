@@ -12,6 +12,11 @@ const shortlist_size = 8
 
 // Returns the plans best first, or fails with what stood in the way.
 pub fn plans(request: Request, cold_rests: [ColdRest]) -> List<Plan> {
+  // A plan keeps the rules of its own request, so that has to be the baker's.
+  claim if succeeds {
+    not result.is_empty() and every plan in result { plan.request == request }
+  }
+
   var found = List<Plan>(), obstacle = Obstacle.no_time_to_bake
   for cold_rest in cold_rests {
     findings = search.search(request, cold_rest)
@@ -26,6 +31,8 @@ pub fn plans(request: Request, cold_rests: [ColdRest]) -> List<Plan> {
 }
 
 fn finish(request: Request, draft: Draft) -> Plan {
+  claim result.request == request
+
   exact = Plan.of(request, draft.method, Windows.exactly(draft.times))
     else panic("the search drafted a plan that breaks a rule")
   widen.widen(exact)

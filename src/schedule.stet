@@ -72,9 +72,7 @@ pub fn Times.at(self, task: Task) -> edit Minute {
 }
 
 pub spec fn Times.avoid(self, diary: Diary, routine: Routine) -> Bool {
-  every task in routine.tasks() {
-    every minute in @at(task)..@at(task) + routine.minutes(task) { not diary.blocks(minute) }
-  }
+  every task in routine.tasks() { diary.spares(@at(task), routine.minutes(task)) }
 }
 
 // Each task is finished, and has had its wait, before the next one starts.

@@ -14,6 +14,8 @@ table Round     | grain: Minutes | max_width: Minutes? {
 
 // In each round the tasks take turns, so that they share the slack.
 pub fn widen(take plan: Plan) -> Plan {
+  claim result.request == (old plan).request and result.batch.method == (old plan).batch.method
+
   for round in Round.all {
     var has_grown = true
     while has_grown {

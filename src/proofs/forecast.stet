@@ -121,13 +121,14 @@ proof fn proof_only_grows(batch: Batch, windows: Windows, mixed: Step, now: Step
   if now < later { proof_only_grows(batch, windows, mixed, now, later - 1) }
 }
 
-pub proof fn worst_case_covers(batch: Batch, windows: Windows, times: Times) {
+pub proof fn worst_case_covers(batch: Batch, windows: Windows, times: Times, at: Minute) {
   require windows.allow(times), times.feed <= times.mix
   require windows.latest.bake + batch.routine.gap(:bake) <= Int.max_value()
-  claim batch.dough_at(times, batch.last_load(times)).proof <= batch.worst_case(windows).proof
+  require Int.min_value() <= at <= batch.last_load(times)
+  claim batch.dough_at(times, at).proof <= batch.worst_case(windows).proof
 
   mixed = step_of(times.mix)
-  oven = step_of(batch.last_load(times))
+  oven = step_of(at)
   latest_oven = step_of(batch.last_load(windows.latest))
   loaf_is_covered(batch, windows, times, oven)
   proof_only_grows(batch, windows, mixed, oven, latest_oven)
