@@ -15,6 +15,15 @@ pub data Period { from: Minute, to: Minute } where from < to
 
 pub fn Period.length(self) -> Minutes { @to - @from }
 
+// For a period that comes round every week. The one that's returned may already have begun.
+pub fn Period.first_to_end_after(self, at: Minute) -> Period {
+  claim at < result.to <= at + week
+  claim result.to - result.from == @to - @from and (result.from - @from).floor_mod(week) == 0
+
+  delay = ((at - @to).floor_div(week) + 1) * week
+  Period { from: @from + delay, to: @to + delay }
+}
+
 const day_names: [Str; 7] = [
   "Monday", "Tuesday", "Wednesday", "Thursday", "Friday", "Saturday", "Sunday",
 ]

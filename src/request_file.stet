@@ -81,6 +81,12 @@ pub fn parse(text: Str) -> Request {
 
 // Returns none if the words aren't in the setting's form.
 fn Form.fill_in(edit self, setting: Setting, words: [Str]) -> ()? {
+  // No line undoes a blocked period, and none that gives one is skipped.
+  claim (old @blocked).is_prefix_of(@blocked)
+  claim if result is not none and setting is :asleep | :busy {
+    read_periods(words) is some(periods) and @blocked == old @blocked + periods
+  }
+
   match (setting, words) {
     (:flour, [grams]) => @flour = try SomeGrams.of(try read_grams(grams))
     (:water, [grams]) => @water = try SomeGrams.of(try read_grams(grams))
@@ -121,6 +127,22 @@ fn Form.has_clashing_readings(self) -> Bool {
 }
 
 fn Form.finish(self) -> Request {
+  claim if succeeds {
+    @flour == result.recipe.flour
+      and @water == result.recipe.water
+      and @start == result.start
+      and @blocked == result.diary.blocked
+  }
+
+  // Every loaf gets baked, and no load is empty.
+  claim if succeeds {
+    holds = @oven_holds else @loaves
+    (result.oven_loads - 1) * holds < result.recipe.loaves <= result.oven_loads * holds
+  }
+
+  // The bread isn't due in the past, or a week later than was meant.
+  claim if succeeds { result.start < result.ready.to <= result.start + week }
+
   recipe = Recipe {
     flour: @flour else fail Mistake.missing(:flour),
     water: @water else fail Mistake.missing(:water),
@@ -132,7 +154,6 @@ fn Form.finish(self) -> Request {
   if @readings.is_empty() { fail Mistake.missing(:kitchen) }
   start = @start else fail Mistake.missing(:start)
   ready = @ready else fail Mistake.missing(:ready)
-  delay = if ready.to <= start { week } else { 0 }
   Request {
     recipe,
     oven_loads: @loaves.ceil_div(@oven_holds else @loaves),
@@ -141,7 +162,7 @@ fn Form.finish(self) -> Request {
     scale: @scale,
     diary: Diary { blocked: @blocked },
     start,
-    ready: Period { from: ready.from + delay, to: ready.to + delay },
+    ready: ready.first_to_end_after(start),
   }
 }
 

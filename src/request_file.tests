@@ -64,3 +64,41 @@ test "a damaged file is read or refused, without a panic" (position: u16, patch:
     return
   }
 }
+
+test "`ready` may have begun the day before `start`, even if that's Sunday" {
+  (eve, next) = each(("Mon", "Tue"), ("Sun", "Mon"))
+  request = parse(least.replace("Sun", "{eve} 23:00-22:00").replace("Fri 18:00", "{next} 01:00"))
+  expect request.ready == Period { from: request.start - 2 * 60, to: request.start + 21 * 60 }
+}
+
+test "a `ready` that ends just at `start` means next week's" {
+  request = parse(least.replace("Fri 18:00", each("Sun 24:00", "Mon 00:00")))
+  expect request.ready.to == request.start + week
+}
+
+type Weekday = Int where 0 <= it < 7
+
+test "a `busy` line blocks just the minutes that it names" (
+  first: Weekday,
+  more_days: Weekday,
+  from: kitchen.TimeOfDay,
+  to: kitchen.TimeOfDay,
+) {
+  if from == to { return }  // That's refused, as an earlier test shows.
+  names = ["Mon", "Tue", "Wed", "Thu", "Fri", "Sat", "Sun"]
+  days = "{names[first]}-{names[(first + more_days) % 7]}"
+  diary = parse(least + "busy {days} {clock.show_time(from)}-{clock.show_time(to)}").diary
+
+  var is_busy = [false; week]
+  for number in first..=first + more_days {
+    var minute = number * day + from
+    while minute % day != to {
+      is_busy[minute % week] = true
+      minute += 1
+    }
+  }
+
+  for minute in 0..2 * week {
+    expect diary.is_free(minute, minute + 1) != is_busy[minute % week]
+  }
+}
