@@ -5,9 +5,11 @@ import ./clock { Minute, Minutes, Period, week }
 pub data Diary { blocked: List<Period> }
 
 pub spec fn Diary.blocks(self, minute: Minute) -> Bool {
-  any period in @blocked {
-    (minute - period.from).floor_mod(week) < period.to - period.from
-  }
+  any period in @blocked { covers(period, minute) }
+}
+
+spec fn covers(period: Period, minute: Minute) -> Bool {
+  (minute - period.from).floor_mod(week) < period.to - period.from
 }
 
 pub spec fn Diary.spares(self, from: Minute, length: Minutes) -> Bool {
@@ -16,12 +18,21 @@ pub spec fn Diary.spares(self, from: Minute, length: Minutes) -> Bool {
 
 // Whether the baker is free from `from` until just before `to`.
 pub fn Diary.is_free(self, from: Minute, to: Minute) -> Bool {
-  claim if result {
-    every minute in from..to { not @blocks(minute) }
+  claim if from < to { result == @spares(from, to - from) }
+
+  @blocked.all(period => misses(period, from, to))
+}
+
+fn misses(period: Period, from: Minute, to: Minute) -> Bool {
+  claim if from < to {
+    result == every minute in from..to { not covers(period, minute) }
   }
 
-  @blocked.all(period => {
-    since_it_began: Minutes = (from - period.from).floor_mod(week)
-    since_it_began >= period.length() and since_it_began + (to - from) <= week
-  })
+  since_it_began: Minutes = (from - period.from).floor_mod(week)
+
+  // If it's in the way, it's there at `from` or else when it next begins.
+  prove covers(period, from) == (since_it_began < period.to - period.from)
+  prove covers(period, from + week - since_it_began)
+
+  since_it_began >= period.length() and since_it_began + (to - from) <= week
 }

@@ -40,6 +40,11 @@ pub spec fn Dough.is_no_further_than(self, other: Dough) -> Bool {
     and @proof <= other.proof
 }
 
+// They differ only in their gas, which has no effect on the rest.
+pub spec fn Dough.is_level_with(self, other: Dough) -> Bool {
+  Dough { ..self, gas: other.gas } == other
+}
+
 // A lump of dough: how fast it ferments, and how much of the gap to the air's temperature it closes
 // in a step.
 pub data Lump { vigor: Vigor, cooling: Fraction }

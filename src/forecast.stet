@@ -174,6 +174,13 @@ pub fn Batch.worst_case(self, windows: Windows) -> Dough {
     @worst_loaf_by(windows, mixed, step_of(@last_load(windows.latest))).proof <= result.proof
   }
 
+  // With no choice of times, it's no worse than the forecast.
+  claim if windows.is_exact() and windows.latest.feed <= windows.latest.mix {
+    result.proof == @loaf_by(windows.latest, step_of(@last_load(windows.latest))).proof
+  } by {
+    exact_loaf_is_level(self, windows, step_of(@last_load(windows.latest)))
+  }
+
   // Each mixing time is followed by itself. Merging them sooner would give the oldest dough the
   // newest one's warm water, and rule out good plans.
   last = step_of(windows.latest.mix)

@@ -1,6 +1,7 @@
 // A plan that may be offered to the baker. The search proposes plans, and this module decides.
 import ./dough { percent }
 import ./forecast { Batch, Method }
+import ./kitchen { step_of }
 import ./request { Request }
 import ./schedule { Task, Times, Windows }
 
@@ -59,10 +60,25 @@ pub type Plan {
     }
   }
 
+// These exact times keep every rule, so `Plan.of` has no reason to refuse them.
+pub spec fn is_sound(request: Request, batch: Batch, times: Times) -> Bool {
+  times.avoid(request.diary, batch.routine)
+    and times.are_in_order(batch.routine)
+    and request.start <= times.feed
+    and request.ready.from <= times.bake + batch.routine.gap(:bake) <= request.ready.to
+    and not batch.loaf_by(times, step_of(batch.last_load(times))).is_overproofed()
+}
+
 // Returns none if some choice of times from the windows could break a rule.
 pub fn Plan.of(request: Request, method: Method, windows: Windows) -> Plan? {
   claim if result is some(plan) {
     plan.request == request and plan.batch.method == method and plan.windows == windows
+  }
+
+  claim if windows.is_exact()
+      and Batch.of(request, method) is some(tried)
+      and is_sound(request, tried, windows.earliest) {
+    result is not none
   }
 
   batch = try Batch.of(request, method)

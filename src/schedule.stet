@@ -88,6 +88,8 @@ pub data Windows { earliest: Times, latest: Times }
 
 pub fn Windows.exactly(times: Times) -> Windows { Windows { earliest: times, latest: times } }
 
+pub spec fn Windows.is_exact(self) -> Bool { @earliest == @latest }
+
 pub fn Windows.width(self, task: Task) -> Minutes { @latest.at(task) - @earliest.at(task) }
 
 pub fn Windows.middle(self) -> Times {
@@ -105,6 +107,8 @@ pub fn Windows.avoid(self, diary: Diary, routine: Routine) -> Bool {
     if result and @allow(times) { times.avoid(diary, routine) }
   }
 
+  claim if @is_exact() and @earliest.avoid(diary, routine) { result }
+
   routine.tasks().all(task => {
     diary.is_free(@earliest.at(task), @latest.at(task) + routine.minutes(task))
   })
@@ -114,6 +118,8 @@ pub fn Windows.are_in_order(self, routine: Routine) -> Bool {
   claim every times: Times {
     if result and @allow(times) { times.are_in_order(routine) }
   }
+
+  claim if @is_exact() and @earliest.are_in_order(routine) { result }
 
   tasks = routine.tasks()
   every i in 1..tasks.size {

@@ -84,7 +84,7 @@ proof fn step_is_covered(
   )
 }
 
-spec fn Batch.loaf_by(self, times: Times, now: Step) -> Dough {
+pub spec fn Batch.loaf_by(self, times: Times, now: Step) -> Dough {
   mixed = step_of(times.mix)
   @dough_by(@mix(@jar_by(step_of(times.feed), mixed), mixed), times, mixed, now)
 }
@@ -132,4 +132,47 @@ pub proof fn worst_case_covers(batch: Batch, windows: Windows, times: Times, at:
   latest_oven = step_of(batch.last_load(windows.latest))
   loaf_is_covered(batch, windows, times, oven)
   proof_only_grows(batch, windows, mixed, oven, latest_oven)
+}
+
+// With no choice of times, the worst case never gets ahead of the real dough either.
+
+proof fn exact_jar_is_level(batch: Batch, windows: Windows, now: Step) {
+  require windows.is_exact()
+  claim batch.worst_jar_by(windows, now) == batch.jar_by(step_of(windows.latest.feed), now)
+  decreases now - step_of(windows.latest.feed)
+
+  if now > step_of(windows.latest.feed) { exact_jar_is_level(batch, windows, now - 1) }
+}
+
+proof fn exact_loaf_is_level(batch: Batch, windows: Windows, now: Step) {
+  require windows.is_exact()
+  claim batch.worst_loaf_by(windows, step_of(windows.latest.mix), now)
+    .is_level_with(batch.loaf_by(windows.latest, now))
+  decreases now - step_of(windows.latest.mix)
+
+  mixed = step_of(windows.latest.mix)
+  if now <= mixed {
+    exact_jar_is_level(batch, windows, mixed)
+  } else {
+    exact_loaf_is_level(batch, windows, now - 1)
+    exact_step_is_level(
+      batch,
+      windows,
+      batch.loaf_by(windows.latest, now - 1),
+      batch.worst_loaf_by(windows, mixed, now - 1),
+      now - 1,
+    )
+  }
+}
+
+proof fn exact_step_is_level(
+  batch: Batch,
+  windows: Windows,
+  real: Dough,
+  worst: Dough,
+  step: Step,
+) {
+  require windows.is_exact(), worst.is_level_with(real)
+  claim batch.worst_step(worst, windows, step)
+    .is_level_with(batch.step_dough(real, windows.latest, step))
 }
