@@ -5,18 +5,29 @@ import ./request { Request }
 import ./schedule { Routine, Task }
 
 pub type Openings {
-  routine: Routine,
-  ready: Period,
+  pub readonly request: read Request,
+  pub readonly routine: Routine,
   pub readonly start: Minute,
   stretches: List<Period?>,  // For each step from `start`, the stretch of free time that it's in.
 }
+  claim every stretch in @stretches {
+    if stretch is some(period) { is_open(@request, period) }
+  }
+
+spec fn is_open(request: Request, period: Period) -> Bool {
+  request.start <= period.from and request.diary.spares(period.from, period.to - period.from)
+}
 
 pub fn Openings.new(request: Request, routine: Routine) -> Openings {
+  claim result.request == request and result.routine == routine
+
   start = request.start.round_up(step_minutes)
   var stretches = List<Period?>(), from = start
   while from < request.ready.to {
     var to = from
     while to < request.ready.to and request.diary.is_free(to, to + step_minutes) {
+      invariant request.diary.spares(from, to - from)
+
       to += step_minutes
     }
 
@@ -28,7 +39,7 @@ pub fn Openings.new(request: Request, routine: Routine) -> Openings {
     from = to + step_minutes
   }
 
-  Openings { routine, ready: request.ready, start, stretches }
+  Openings { request, routine, start, stretches }
 }
 
 // How much earlier and later a task could start.
@@ -36,11 +47,13 @@ pub data Leeway { earlier: Minutes, later: Minutes }
 
 // Returns none if the task can't start at that step's first minute.
 pub fn Openings.leeway(self, task: Task, at: Minute) -> Leeway? {
+  claim if result is not none { @request.permits(@routine, task, at) }
+
   stretch = try try @stretches.get((at - @start).floor_div(step_minutes))
   var first = stretch.from, last = stretch.to - @routine.minutes(task)
   if task is :bake {
-    first = max(first, @ready.from - @routine.gap(:bake))
-    last = min(last, @ready.to - @routine.gap(:bake))
+    first = max(first, @request.ready.from - @routine.gap(:bake))
+    last = min(last, @request.ready.to - @routine.gap(:bake))
   }
 
   if first <= at <= last { Leeway { earlier: at - first, later: last - at } } else { none }
@@ -50,7 +63,9 @@ pub fn Openings.fit(self, task: Task, at: Minute) -> Bool { @leeway(task, at) is
 
 // The first time that the task fits, from `from` on.
 pub fn Openings.next(self, task: Task, from: Minute) -> Minute? {
-  for at in from..@ready.to by step_minutes {
+  claim if result is some(found) { found >= from and @request.permits(@routine, task, found) }
+
+  for at in from..@request.ready.to by step_minutes {
     if @fit(task, at) { return at }
   }
 
