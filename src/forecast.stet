@@ -110,9 +110,19 @@ fn Batch.step_dough(self, dough: Dough, times: Times, step: Int) -> Dough {
   handled.step(if step < shaping { @bulk } else { @loaf }, air)
 }
 
+// Whether that's the dough which `dough_at` gives.
+pub spec fn Batch.predicts(self, dough: Dough, times: Times, at: Minute) -> Bool {
+  times.mix <= at <= Int.max_value() and dough == @loaf_by(times, step_of(at))
+}
+
 // Takes the dough as it is at `from`, and returns it as it will be at `to`.
 pub fn Batch.ferment(self, dough: Dough, times: Times, from: Minute, to: Minute) -> Dough {
   claim result == @dough_by(dough, times, step_of(from), step_of(to))
+
+  // Fermenting in stages, as the search does, gives the same dough as doing it in one go.
+  claim if @predicts(dough, times, from) and from <= to { @predicts(result, times, to) } by {
+    stages_join_up(self, times, step_of(from), step_of(to))
+  }
 
   var later = dough
   for step in step_of(from)..step_of(to) { later = @step_dough(later, times, step) }
@@ -142,6 +152,10 @@ pub fn Batch.last_load(self, times: Times) -> Minute {
 pub data Forecast { starter: Dough, at_shaping: Dough, first_load: Dough, last_load: Dough }
 
 pub fn Batch.forecast(self, times: Times) -> Forecast {
+  claim if times.mix <= times.shape <= times.bake {
+    @predicts(result.last_load, times, @last_load(times))
+  }
+
   at_shaping = @dough_at(times, times.shape)
   oven_is_hot = times.bake + preheat_minutes
   first_load = @ferment(at_shaping, times, times.shape, oven_is_hot)

@@ -71,6 +71,10 @@ pub fn Times.at(self, task: Task) -> edit Minute {
   }
 }
 
+pub spec fn Times.differ_only_in(self, task: Task, other: Times) -> Bool {
+  Task.all.all(each => each == task or @at(each) == other.at(each))
+}
+
 pub spec fn Times.avoid(self, diary: Diary, routine: Routine) -> Bool {
   every task in routine.tasks() { diary.spares(@at(task), routine.minutes(task)) }
 }

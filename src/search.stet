@@ -4,6 +4,7 @@ import parallel
 import ./clock { Minute, hour }
 import ./dough { Dough, Temperature, percent, step_minutes }
 import ./forecast { Batch, Forecast, Method, is_ready_to_bake, is_ready_to_shape }
+import ./kitchen { step_of }
 import ./openings { Openings }
 import ./penalty
 import ./recipe { Dilution, Share }
@@ -63,8 +64,18 @@ fn is_worth_trying(openings: Openings, task: Task, at: Minute) -> Bool {
 
 data Folds { first: Minute, second: Minute }
 
+spec fn Folds.can_follow(self, mix: Minute, request: Request, routine: Routine) -> Bool {
+  mix + routine.gap(:mix) <= @first
+    and @first + routine.gap(:first_fold) <= @second
+    and request.permits(routine, :first_fold, @first)
+    and request.permits(routine, :second_fold, @second)
+}
+
 // Ways to space the folds, from the soonest to the most relaxed.
 fn fold_choices(openings: Openings, routine: Routine, mix: Minute) -> List<Folds> {
+  proved require routine == openings.routine
+  claim every folds in result { folds.can_follow(mix, openings.request, routine) }
+
   [(0, 0), (15, 10), (30, 20), (45, 30)].filter_map(((first_slack, second_slack)) => {
     first = try openings.next(:first_fold, mix + routine.gap(:mix) + first_slack)
     second = try openings.next(:second_fold, first + routine.gap(:first_fold) + second_slack)
@@ -80,6 +91,8 @@ type Attempt {
   mix: Minute,
   folds: List<Folds>,
 }
+  claim @openings.request == @request and @openings.routine == @routine
+  claim every folds in @folds { folds.can_follow(@mix, @request, @routine) }
 
 type Outcome { best: Draft? = none, obstacle: Obstacle = :unweighable }
 
@@ -89,6 +102,31 @@ fn Outcome.reach(edit self, obstacle: Obstacle) { @obstacle = @obstacle.or_later
 
 // A bake that's decided up to `now`. The tasks that are still to come are parked at the deadline.
 data Progress { times: Times, now: Minute, dough: Dough, next_task_from: Minute }
+
+// It comes from `before` by doing the task at a time when that's allowed.
+spec fn Attempt.advances(
+  self,
+  before: Progress,
+  task: Task,
+  batch: Batch,
+  after: Progress,
+) -> Bool {
+  at = after.times.at(task)
+  before.next_task_from <= at <= @request.ready.to - @routine.gap(:bake)
+    and @request.permits(@routine, task, at)
+    and after.times.differ_only_in(task, before.times)
+    and after.now == (if task is :bake { at + schedule.preheat_minutes } else { at })
+    and after.next_task_from == at + @routine.gap(task)
+    and batch.predicts(after.dough, after.times, after.now)
+}
+
+// The task is still parked, and the dough is the one that the forecast gives.
+spec fn Attempt.awaits(self, progress: Progress, task: Task, batch: Batch) -> Bool {
+  task is :shape | :chill | :bake
+    and progress.times.at(task) == @request.ready.to
+    and progress.now <= progress.next_task_from
+    and batch.predicts(progress.dough, progress.times, progress.now)
+}
 
 fn Attempt.run(self) -> Outcome {
   var outcome = Outcome {}
@@ -115,14 +153,28 @@ fn Attempt.run(self) -> Outcome {
 
 data Fed { method: Method, times: Times, jar: Dough }
 
+spec fn Attempt.can_feed(self, fed: Fed) -> Bool {
+  feed = fed.times.feed
+  fed.method.cold_rest == @routine.cold_rest
+    and fed.times == Times { ..Times.all_at(@request.ready.to), feed, mix: @mix }
+    and feed + @routine.gap(:feed) <= @mix
+    and @request.permits(@routine, :feed, feed)
+}
+
 // The feeding that has the starter nearest its peak at the mix, with room for a window.
 fn Attempt.best_feeding(self, share: Share, edit outcome: Outcome) -> Fed? {
+  claim if result is some(fed) { @can_feed(fed) }
+
   var ripe = List<Fed>()
   for dilution in dilutions {
+    invariant every fed in ripe { @can_feed(fed) }
+
     method = Method { share, dilution, water: waters[0], cold_rest: @routine.cold_rest }
     batch = Batch.of(@request, method) else continue
     outcome.reach(:no_ripe_starter)
     for age in @routine.gap(:feed)..=longest_stage by step_minutes {
+      invariant every fed in ripe { @can_feed(fed) }
+
       feed = @mix - age
       if not is_worth_trying(@openings, :feed, feed) { continue }
       times = Times { ..Times.all_at(@request.ready.to), feed, mix: @mix }
@@ -140,6 +192,8 @@ fn Attempt.best_feeding(self, share: Share, edit outcome: Outcome) -> Fed? {
 
 // Tries each way to get a mixed dough to the oven.
 fn Attempt.finish(self, batch: Batch, jar: Dough, mixed: Progress, edit outcome: Outcome) {
+  proved require [Task.shape, :chill, :bake].all(task => @awaits(mixed, task, batch))
+
   so_far = penalty.of_method(batch.method) + penalty.of_starter(jar)
   for risen in @chill_if(:bulk, batch, mixed, edit outcome) {
     for shaped in @chances(:shape, batch, risen, edit outcome, is_ready_to_shape) {
@@ -183,6 +237,15 @@ fn Attempt.chill_if(
   progress: Progress,
   edit outcome: Outcome,
 ) -> List<Progress> {
+  proved require if @routine.cold_rest == cold_rest { @awaits(progress, :chill, batch) }
+  claim every next in result {
+    if @routine.cold_rest == cold_rest {
+      @advances(progress, :chill, batch, next)
+    } else {
+      next == progress
+    }
+  }
+
   if @routine.cold_rest != cold_rest { return [progress] }
   @chances(:chill, batch, progress, edit outcome, _ => true)
 }
@@ -197,9 +260,16 @@ fn Attempt.chances(
   edit outcome: Outcome,
   is_ready: fn(Dough) -> Bool,
 ) -> List<Progress> {
+  proved require @awaits(progress, task, batch)
+  claim every chance in result { @advances(progress, task, batch, chance) }
+
   var chances = List<Progress>(), dough = progress.dough, now = progress.now
   last = min(progress.now + longest_stage, @request.ready.to - @routine.gap(:bake))
   for at in progress.next_task_from..=last by step_minutes {
+    invariant batch.predicts(dough, progress.times, now)
+    invariant now <= (if task is :bake { at + schedule.preheat_minutes } else { at })
+    invariant every chance in chances { @advances(progress, task, batch, chance) }
+
     handled = if task is :bake { at + schedule.preheat_minutes } else { at }
     dough = batch.ferment(dough, progress.times, now, handled)
     now = handled
@@ -215,6 +285,7 @@ fn Attempt.chances(
     if is_much_the_same and not @openings.is_at_edge(task, at) { continue }
     var times = progress.times
     times.at(task) = at
+    proof forecast.only_the_past_counts(batch, progress.times, times, step_of(now))
     chances.push(Progress { times, now, dough, next_task_from: at + @routine.gap(task) })
   }
 

@@ -176,3 +176,22 @@ proof fn exact_step_is_level(
   claim batch.worst_step(worst, windows, step)
     .is_level_with(batch.step_dough(real, windows.latest, step))
 }
+
+proof fn stages_join_up(batch: Batch, times: Times, from: Step, to: Step) {
+  require step_of(times.mix) <= from <= to
+  claim batch.dough_by(batch.loaf_by(times, from), times, from, to) == batch.loaf_by(times, to)
+  decreases to - from
+
+  if from < to { stages_join_up(batch, times, from, to - 1) }
+}
+
+// The dough so far doesn't depend on the folds, the bake, or any task that's still to come.
+pub proof fn only_the_past_counts(batch: Batch, a: Times, b: Times, now: Step) {
+  require a.feed == b.feed, a.mix == b.mix
+  require min(step_of(a.shape), now) == min(step_of(b.shape), now)
+  require min(step_of(a.chill), now) == min(step_of(b.chill), now)
+  claim batch.loaf_by(a, now) == batch.loaf_by(b, now)
+  decreases now - step_of(a.mix)
+
+  if now > step_of(a.mix) { only_the_past_counts(batch, a, b, now - 1) }
+}
