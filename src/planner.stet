@@ -19,23 +19,36 @@ pub fn plans(request: Request, cold_rests: [ColdRest]) -> List<Plan> {
 
   var found = List<Plan>(), obstacle = Obstacle.no_time_to_bake
   for cold_rest in cold_rests {
+    invariant every plan in found { plan.request == request }
+
     findings = search.search(request, cold_rest)
     obstacle = obstacle.or_later(findings.obstacle)
-    widened =
-      parallel.map(findings.drafts.first_items(shortlist_size), draft => finish(request, draft))
-    if widened.min_by(penalty_of) is some(best) { found.push(best) }
+    if best_of(request, findings.drafts) is some(best) { found.push(best) }
   }
 
   if found.is_empty() { fail obstacle }
   found.sorted_by(penalty_of)
 }
 
-fn finish(request: Request, draft: Draft) -> Plan {
-  claim result.request == request
+fn best_of(request: Request, drafts: [Draft]) -> Plan? {
+  proved require every draft in drafts { draft.is_sound(request) }
+  claim if result is some(plan) { plan.request == request } else { drafts.is_empty() }
 
-  exact = Plan.of(request, draft.method, Windows.exactly(draft.times))
-    else panic("the search drafted a plan that breaks a rule")
-  widen.widen(exact)
+  var shortlist = List<Plan>()
+  for draft in drafts.first_items(shortlist_size) {
+    shortlist.push(accept(request, draft) else never)
+  }
+
+  parallel.map(shortlist, exact => widen.widen(exact)).min_by(penalty_of)
+}
+
+fn accept(request: Request, draft: Draft) -> Plan? {
+  proved require draft.is_sound(request)
+
+  // The search never drafts a plan that's refused.
+  claim result is some(plan) and plan.request == request
+
+  Plan.of(request, draft.method, Windows.exactly(draft.times))
 }
 
 fn penalty_of(plan: Plan) -> Int {

@@ -7,10 +7,13 @@ import ./forecast { Batch, Forecast, Method, is_ready_to_bake, is_ready_to_shape
 import ./kitchen { step_of }
 import ./openings { Openings }
 import ./penalty
+import ./plan
 import ./recipe { Dilution, Share }
 import ./request { Request }
 import ./schedule { ColdRest, Routine, Task, Times }
 import ./starter
+
+part proofs/search
 
 // The usual choices come first, since a good draft lets the search skip worse ones.
 const shares: [Share; 7] = [20, 15, 25, 10, 30, 5, 40]
@@ -19,6 +22,12 @@ const waters: [Temperature; 5] = [24_000, 30_000, 18_000, 36_000, 12_000]
 const longest_stage = 48 * hour
 
 pub data Draft { method: Method, times: Times, penalty: Int }
+
+pub spec fn Draft.is_sound(self, request: Request) -> Bool {
+  opaque
+
+  Batch.of(request, @method) is some(batch) and plan.is_sound(request, batch, @times)
+}
 
 // What stopped the search, from the earliest stage to the latest.
 pub table Obstacle | advice: Str {
@@ -37,6 +46,8 @@ pub fn Obstacle.or_later(self, other: Obstacle) -> Obstacle {
 pub data Findings { drafts: List<Draft>, obstacle: Obstacle }
 
 pub fn search(request: Request, cold_rest: ColdRest) -> Findings {
+  claim every draft in result.drafts { draft.is_sound(request) }
+
   routine = Routine { cold_rest, oven_loads: request.oven_loads }
   openings = Openings(request, routine)
   if openings.next(:bake, openings.start) is none {
@@ -45,6 +56,8 @@ pub fn search(request: Request, cold_rest: ColdRest) -> Findings {
 
   var mixes = List<Minute>()
   for at in openings.start..request.ready.to by step_minutes {
+    invariant every mix in mixes { request.permits(routine, :mix, mix) }
+
     if is_worth_trying(openings, :mix, at) { mixes.push(at) }
   }
 
@@ -52,9 +65,12 @@ pub fn search(request: Request, cold_rest: ColdRest) -> Findings {
     Attempt { request, openings, routine, mix, folds: fold_choices(openings, routine, mix) }.run()
   })
 
+  prove every outcome in outcomes { outcome.is_sound(request) }
+
   var obstacle = Obstacle.unweighable
   for outcome in outcomes { obstacle = obstacle.or_later(outcome.obstacle) }
   drafts = outcomes.filter_map(outcome => outcome.best)
+  prove every draft in drafts { draft.is_sound(request) }
   Findings { drafts: drafts.sorted_by(draft => draft.penalty), obstacle }
 }
 
@@ -63,13 +79,6 @@ fn is_worth_trying(openings: Openings, task: Task, at: Minute) -> Bool {
 }
 
 data Folds { first: Minute, second: Minute }
-
-spec fn Folds.can_follow(self, mix: Minute, request: Request, routine: Routine) -> Bool {
-  mix + routine.gap(:mix) <= @first
-    and @first + routine.gap(:first_fold) <= @second
-    and request.permits(routine, :first_fold, @first)
-    and request.permits(routine, :second_fold, @second)
-}
 
 // Ways to space the folds, from the soonest to the most relaxed.
 fn fold_choices(openings: Openings, routine: Routine, mix: Minute) -> List<Folds> {
@@ -92,6 +101,7 @@ type Attempt {
   folds: List<Folds>,
 }
   claim @openings.request == @request and @openings.routine == @routine
+  claim @routine.oven_loads == @request.oven_loads and @request.permits(@routine, :mix, @mix)
   claim every folds in @folds { folds.can_follow(@mix, @request, @routine) }
 
 type Outcome { best: Draft? = none, obstacle: Obstacle = :unweighable }
@@ -103,38 +113,19 @@ fn Outcome.reach(edit self, obstacle: Obstacle) { @obstacle = @obstacle.or_later
 // A bake that's decided up to `now`. The tasks that are still to come are parked at the deadline.
 data Progress { times: Times, now: Minute, dough: Dough, next_task_from: Minute }
 
-// It comes from `before` by doing the task at a time when that's allowed.
-spec fn Attempt.advances(
-  self,
-  before: Progress,
-  task: Task,
-  batch: Batch,
-  after: Progress,
-) -> Bool {
-  at = after.times.at(task)
-  before.next_task_from <= at <= @request.ready.to - @routine.gap(:bake)
-    and @request.permits(@routine, task, at)
-    and after.times.differ_only_in(task, before.times)
-    and after.now == (if task is :bake { at + schedule.preheat_minutes } else { at })
-    and after.next_task_from == at + @routine.gap(task)
-    and batch.predicts(after.dough, after.times, after.now)
-}
-
-// The task is still parked, and the dough is the one that the forecast gives.
-spec fn Attempt.awaits(self, progress: Progress, task: Task, batch: Batch) -> Bool {
-  task is :shape | :chill | :bake
-    and progress.times.at(task) == @request.ready.to
-    and progress.now <= progress.next_task_from
-    and batch.predicts(progress.dough, progress.times, progress.now)
-}
-
 fn Attempt.run(self) -> Outcome {
+  claim result.is_sound(@request)
+
   var outcome = Outcome {}
   for share in shares {
+    invariant outcome.is_sound(@request)
+
     fed = @best_feeding(share, edit outcome) else continue
     outcome.reach(:no_time_to_rise)
     soonest = @folds.first() else continue
     for water in waters {
+      invariant outcome.is_sound(@request)
+
       batch = Batch.of(@request, Method { ..fed.method, water })
         else panic("the water's temperature doesn't change the weights")
       mixed = Progress {
@@ -152,14 +143,6 @@ fn Attempt.run(self) -> Outcome {
 }
 
 data Fed { method: Method, times: Times, jar: Dough }
-
-spec fn Attempt.can_feed(self, fed: Fed) -> Bool {
-  feed = fed.times.feed
-  fed.method.cold_rest == @routine.cold_rest
-    and fed.times == Times { ..Times.all_at(@request.ready.to), feed, mix: @mix }
-    and feed + @routine.gap(:feed) <= @mix
-    and @request.permits(@routine, :feed, feed)
-}
 
 // The feeding that has the starter nearest its peak at the mix, with room for a window.
 fn Attempt.best_feeding(self, share: Share, edit outcome: Outcome) -> Fed? {
@@ -193,12 +176,21 @@ fn Attempt.best_feeding(self, share: Share, edit outcome: Outcome) -> Fed? {
 // Tries each way to get a mixed dough to the oven.
 fn Attempt.finish(self, batch: Batch, jar: Dough, mixed: Progress, edit outcome: Outcome) {
   proved require [Task.shape, :chill, :bake].all(task => @awaits(mixed, task, batch))
+  proved require @is_about(batch) and @begins(mixed.times) and @can_fold_by(mixed.next_task_from)
+  proved require outcome.is_sound(@request)
+  claim outcome.is_sound(@request)
 
   so_far = penalty.of_method(batch.method) + penalty.of_starter(jar)
   for risen in @chill_if(:bulk, batch, mixed, edit outcome) {
+    invariant outcome.is_sound(@request)
+
     for shaped in @chances(:shape, batch, risen, edit outcome, is_ready_to_shape) {
+      invariant outcome.is_sound(@request)
+
       if so_far + penalty.of_shaping(shaped.dough) >= outcome.to_beat() { continue }
       for proofing in @chill_if(:shaped, batch, shaped, edit outcome) {
+        invariant outcome.is_sound(@request)
+
         for baked in @chances(
           :bake,
           batch,
@@ -206,6 +198,8 @@ fn Attempt.finish(self, batch: Batch, jar: Dough, mixed: Progress, edit outcome:
           edit outcome,
           loaf => is_ready_to_bake(loaf, shaped.dough),
         ) {
+          invariant outcome.is_sound(@request)
+
           forecast = Forecast {
             starter: jar,
             at_shaping: shaped.dough,
@@ -223,7 +217,7 @@ fn Attempt.finish(self, batch: Batch, jar: Dough, mixed: Progress, edit outcome:
             break
           }
 
-          @keep_if_best(batch.method, baked.times, forecast, edit outcome)
+          @keep_if_best(batch, baked.times, forecast, edit outcome)
         }
       }
     }
@@ -294,20 +288,27 @@ fn Attempt.chances(
 
 fn Attempt.keep_if_best(
   self,
-  method: Method,
+  batch: Batch,
   unfolded: Times,
   forecast: Forecast,
   edit outcome: Outcome,
 ) {
+  proved require @lacks_only_folds(batch, unfolded) and outcome.is_sound(@request)
+  claim outcome.is_sound(@request)
+
+  method = batch.method
   for_bread = penalty.of_method(method) + penalty.of_forecast(forecast)
   if for_bread >= outcome.to_beat() { return }
   times = @with_folds(unfolded)
+  proof folds_complete_a_draft(self, batch, unfolded, times)
   total = for_bread + penalty.of_folds(times) + @crowding(times)
   if total < outcome.to_beat() { outcome.best = Draft { method, times, penalty: total } }
 }
 
 // Folds don't change the forecast, so they're placed last.
 fn Attempt.with_folds(self, times: Times) -> Times {
+  claim @adds_folds(times, result)
+
   in_time =
     @folds.filter(each => each.second + @routine.gap(:second_fold) <= min(times.shape, times.chill))
   choices = in_time.map(each => Times { ..times, first_fold: each.first, second_fold: each.second })
