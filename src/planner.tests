@@ -1,5 +1,5 @@
-import ./clock { day, hour }
-import ./request_file
+import ./bakers { Baker }
+import ./clock { day, hour, week }
 import ./samples { Lateness, example_with, pick }
 import ./schedule { Task }
 
@@ -16,42 +16,10 @@ test "in a heat wave, a plan needs the fridge, and with a warm fridge there's no
   expect plans(example_with(heat + [("fridge 4C", "fridge 30C")]), ColdRest.all) fails :overproofs
 }
 
-type Celsius = Int where 15 <= it <= 32
-type RiseHours = Int where 3 <= it <= 12
-type SaturdayMinute = Int where 0 <= it < day
-type OutingMinutes = Int where 1 <= it <= 5 * hour
-
-// Checks the rules against the words of the file, so that it covers reading them too.
-test "every plan keeps the rules, wherever in its windows the baker lands" (
-  extra_flour: u8,
-  kitchen: Celsius,
-  rise: RiseHours,
-  outings: [(SaturdayMinute, OutingMinutes); 2],
-  cold_rest: ColdRest,
-  lateness: Lateness,
-) {
-  set_time_limit(600s)
-  flour = 400 + Int(extra_flour)
-  var text = """
-    flour {flour}
-    water 351
-    salt 10
-    starter doubled in {rise}h at 23C fed 1:5:4
-    kitchen {kitchen}C
-    start Fri 21:07
-    ready Sun 10:00-12:00
-    asleep 23:00-07:00
-
-    """
-  for (from, length) in outings {
-    text.add("busy Sat {clock.show_time(from)}-{clock.show_time(from + length)}\n")
-  }
-
-  found = plans(request_file.parse(text), [cold_rest]) catch Obstacle(_) { return }
-  plan = found[0]
+fn expect_to_suit(baker: Baker, cold_rest: ColdRest, plan: Plan, lateness: Lateness) {
   weights = plan.batch.weights
-  expect weights.seed.flour + weights.feed.flour + weights.mix.flour == flour
-  expect weights.seed.water + weights.feed.water + weights.mix.water == 351
+  expect weights.seed.flour + weights.feed.flour + weights.mix.flour == baker.flour
+  expect weights.seed.water + weights.feed.water + weights.mix.water == baker.water()
 
   times = pick(plan.windows, lateness)
   var work: List<(Int, Int)> = [
@@ -63,18 +31,43 @@ test "every plan keeps the rules, wherever in its windows the baker lands" (
   if cold_rest == :bulk { work.push((times.chill, 5)) }
   work.push((times.shape, 20))
   if cold_rest == :shaped { work.push((times.chill, 5)) }
-  work.push((times.bake, 90))
+  work.push((times.bake, 45 + 45 * baker.loads()))
 
-  var free_from = 4 * day + 21 * hour + 7
-  for (start, minutes) in work {
-    expect start >= free_from
-    free_from = start + minutes
-    for minute in start..free_from {
-      expect 7 * hour <= minute % day < 23 * hour
-      expect not outings.any(((from, length)) => from <= minute - 5 * day < from + length)
-    }
+  baker.expect_to_manage(work)
+  expect plan.batch.forecast(times).is_good()
+}
+
+test "every plan keeps the rules, wherever in its windows the baker lands" (
+  baker: Baker,
+  cold_rest: ColdRest,
+  landings: [Lateness; 8],
+) {
+  set_time_limit(600s)
+  found = plans(baker.request(), [cold_rest]) catch Obstacle(_) { return }
+  for lateness in landings { expect_to_suit(baker, cold_rest, found[0], lateness) }
+}
+
+test "a bake from Sunday into Monday is planned as it is on any other days" {
+  monday = Baker {
+    loaves: 5,
+    oven_holds: 2,
+    later_reading: (11 * hour, 23),
+    fridge: 7,
+    start: 7 * hour,
+    notice: 29 * hour,
+    outings: [(6 * hour, 90), (24 * hour, 40)],
   }
 
-  expect 10 * hour <= free_from + hour - 6 * day <= 12 * hour
-  expect plan.batch.forecast(times).is_good()
+  cold_rest = each(ColdRest.all)
+  sunday = Baker { ..monday, start: monday.start + 6 * day }
+  usual = plans(monday.request(), [cold_rest])[0].windows
+  plan = plans(sunday.request(), [cold_rest])[0]
+  expect plan.windows.latest.feed < week < plan.windows.earliest.bake
+  for task in plan.batch.routine.tasks() {
+    expect plan.windows.earliest.at(task) == usual.earliest.at(task) + 6 * day
+    expect plan.windows.width(task) == usual.width(task)
+  }
+
+  expect_to_suit(sunday, cold_rest, plan, [0; 7])
+  expect_to_suit(sunday, cold_rest, plan, [255; 7])
 }
