@@ -2,6 +2,7 @@ import ./bakers { Baker }
 import ./clock { day, hour, week }
 import ./samples { Lateness, example_with, pick }
 import ./schedule { Task }
+import ./textbook
 
 test "the example's best plan proofs overnight in the fridge, with half an hour for each task" {
   found = plans(example_with([]), ColdRest.all)
@@ -37,13 +38,34 @@ fn expect_to_suit(baker: Baker, cold_rest: ColdRest, plan: Plan, lateness: Laten
   expect plan.batch.forecast(times).is_good()
 }
 
-test "every plan keeps the rules, wherever in its windows the baker lands" (
+fn has_time_to_bake(baker: Baker) -> Bool {
+  minutes = 45 + 45 * baker.loads()
+  any at in baker.start.round_up(5)..baker.start + week by 5 {
+    baker.wants_bread_at(at + minutes + hour) and baker.is_free(at, minutes)
+  }
+}
+
+// Without this, a textbook that never found a plan would excuse every refusal.
+test "the textbook and the search both find a plan for an easy weekend" {
+  baker = Baker { reading: (0, 23), rise: 5, notice: 46 * hour, patience: 5 * hour }
+  cold_rest = each(ColdRest.all)
+  expect textbook.roomy_plan(baker, cold_rest) is not none
+  expect plans(baker.request(), [cold_rest]) succeeds
+}
+
+test "a plan keeps the rules wherever the baker lands, and a refusal is deserved" (
   baker: Baker,
   cold_rest: ColdRest,
   landings: [Lateness; 8],
 ) {
   set_time_limit(600s)
-  found = plans(baker.request(), [cold_rest]) catch Obstacle(_) { return }
+  found = plans(baker.request(), [cold_rest]) catch Obstacle(obstacle) {
+    expect textbook.roomy_plan(baker, cold_rest)?.windows is none
+    expect (obstacle == :no_time_to_bake) == not has_time_to_bake(baker)
+    expect obstacle != :unweighable
+    return
+  }
+
   for lateness in landings { expect_to_suit(baker, cold_rest, found[0], lateness) }
 }
 
