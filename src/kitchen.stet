@@ -42,3 +42,9 @@ pub fn Kitchen.air(self, step: Int, in_fridge: Bool = false) -> Temperature {
   room = @room[step.floor_mod(steps_in_a_day)]
   if in_fridge { min(@fridge, room) } else { room }
 }
+
+// Whether the room is colder at this step than a steady change would make it, as it is just before
+// the heating comes on. Rounding alone can make a difference of two thousandths of a degree.
+pub fn Kitchen.dips_at(self, step: Int) -> Bool {
+  @air(step - 1) + @air(step + 1) - 2 * @air(step) > 2
+}

@@ -13,3 +13,8 @@ test "the fridge is at its setting, unless the room is colder" {
   expect Kitchen([dawn], 4000).air(0, in_fridge: true) == 4000
   expect Kitchen([Reading { at: 0, temperature: 2000 }], 4000).air(0, in_fridge: true) == 2000
 }
+
+test "the room dips at its coldest reading, and nowhere else" {
+  kitchen = Kitchen([dawn, afternoon], 4000)
+  for step in 0..steps_in_a_day { expect kitchen.dips_at(step) == (step == step_of(dawn.at)) }
+}

@@ -1,7 +1,7 @@
 import ./bakers { Baker }
 import ./clock { day, hour, week }
 import ./samples { Lateness, example_with, pick }
-import ./schedule { Task }
+import ./schedule { Task, Times }
 import ./textbook
 
 test "the example's best plan proofs overnight in the fridge, with half an hour for each task" {
@@ -92,4 +92,55 @@ test "a bake from Sunday into Monday is planned as it is on any other days" {
 
   expect_to_suit(sunday, cold_rest, plan, [0; 7])
   expect_to_suit(sunday, cold_rest, plan, [255; 7])
+}
+
+// Generated bakers found these. Mixing just before the heating came on left the dough short of
+// its rise, though it was fine at both ends of the window.
+test "the bread is good even if the kitchen is coldest in the middle of a window" {
+  (baker, cold_rest) = each(
+    (
+      Baker {
+        flour: 2547,
+        hydration: 79,
+        salt: 17,
+        loaves: 5,
+        oven_holds: 4,
+        rise: 10,
+        fed: (5, 4),
+        reading: (597, 19),
+        later_reading: (9, 32),
+        fridge: 10,
+        start: 8415,
+        notice: 2942,
+        patience: 267,
+        outings: [(575, 158), (27, 275)],
+      },
+      ColdRest.shaped,
+    ),
+    (
+      Baker {
+        flour: 905,
+        hydration: 89,
+        salt: 18,
+        loaves: 2,
+        oven_holds: 3,
+        rise: 5,
+        fed: (4, 2),
+        reading: (589, 19),
+        later_reading: (13, 23),
+        fridge: 3,
+        start: 2660,
+        notice: 2426,
+        patience: 205,
+        outings: [(2543, 57), (127, 8)],
+      },
+      ColdRest.bulk,
+    ),
+  )
+  plan = plans(baker.request(), [cold_rest])[0]
+  for mix in plan.windows.earliest.mix..=plan.windows.latest.mix {
+    times = Times { ..plan.windows.earliest, feed: plan.windows.latest.feed, mix }
+    expect plan.batch.forecast(times).is_good()
+    expect plan.batch.forecast(Times { ..times, shape: plan.windows.latest.shape }).is_good()
+  }
 }

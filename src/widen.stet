@@ -1,5 +1,7 @@
 // Grows a plan's windows for as long as the plan stays safe and the bread stays good.
-import ./clock { Minutes }
+import ./clock { Minute, Minutes }
+import ./dough { step_minutes }
+import ./kitchen { step_of }
 import ./penalty { ample_width }
 import ./plan { Plan }
 import ./schedule { Task, Times, Windows }
@@ -45,20 +47,30 @@ fn stretched(plan: Plan, task: Task, side: Side, round: Round) -> Plan? {
 
   if windows.width(task) > (round.max_width else ample_width(task)) { return none }
   wider = try Plan.of(plan.request, plan.batch.method, windows)
-  if extremes(windows).all(times => wider.batch.forecast(times).is_good()) { wider } else { none }
+  if extremes(wider).all(times => wider.batch.forecast(times).is_good()) { wider } else { none }
 }
 
-// Every way of being early or late for the tasks that affect the forecast.
-fn extremes(windows: Windows) -> List<Times> {
-  var all: List<Times> = [windows.earliest]
+// Every combination of the riskiest times for the tasks that affect the forecast.
+fn extremes(plan: Plan) -> List<Times> {
+  var all: List<Times> = [plan.windows.earliest]
   for task in Task.all {
-    if task is :first_fold | :second_fold or windows.width(task) == 0 { continue }
-    for i in 0..all.size {
-      var late = all[i]
-      late.at(task) = windows.latest.at(task)
-      all.push(late)
+    if task is :first_fold | :second_fold { continue }
+    count = all.size
+    for at in plan.windows.earliest.at(task) + 1..=plan.windows.latest.at(task) {
+      if at != plan.windows.latest.at(task) and not starts_cold(plan, task, at) { continue }
+      for i in 0..count {
+        var late = all[i]
+        late.at(task) = at
+        all.push(late)
+      }
     }
   }
 
   all
+}
+
+// The jar and the flour start at the room's temperature, so a dip inside a window can be worse than
+// either end of it.
+fn starts_cold(plan: Plan, task: Task, at: Minute) -> Bool {
+  task is :feed | :mix and at % step_minutes == 0 and plan.request.kitchen.dips_at(step_of(at))
 }

@@ -17,4 +17,4 @@ test "the bread is good wherever in the windows the baker lands" (bakers: List<L
   }
 }
 
-expect extremes(widened().windows).size == 32
+expect extremes(widened()).size == 32
