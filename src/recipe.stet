@@ -34,6 +34,10 @@ pub data Weights { seed: Portion, feed: Portion, mix: Portion }
 
 pub fn Weights.starter_grams(self) -> Int { @seed.grams() + @feed.grams() }
 
+pub fn Weights.total_flour(self) -> Int { @seed.flour + @feed.flour + @mix.flour }
+
+pub fn Weights.total_water(self) -> Int { @seed.water + @feed.water + @mix.water }
+
 pub fn Weights.adds_up_to(self, recipe: Recipe) -> Bool {
   @seed.flour + @feed.flour + @mix.flour == recipe.flour
     and @seed.water + @feed.water + @mix.water == recipe.water

@@ -113,7 +113,7 @@ fn totals(plan: Plan) -> Text {
     grams_row("Old starter", weights.seed.flour, weights.seed.water),
     grams_row("Feeding", weights.feed.flour, weights.feed.water),
     grams_row("Mix", weights.mix.flour, weights.mix.water),
-    grams_row("Total", plan.request.recipe.flour, plan.request.recipe.water),
+    grams_row("Total", weights.total_flour(), weights.total_water()),
   ]
   unicode.format_table(rows, [:left, :right, :right])
 }

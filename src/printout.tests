@@ -1,0 +1,57 @@
+// Reads a printed timetable as its baker would, knowing nothing of the plan behind it.
+import ./bakers { weekdays }
+import ./clock { Minute, Minutes, day, hour, week }
+
+pub data Window { first: Minute, last: Minute }
+
+// A task's line, and the lines that are indented under it.
+pub data Entry { window: Window, title: Text, minutes: Minutes, instructions: Text }
+
+pub fn entries(text: Str, start: Minute) -> List<Entry> {
+  var found = List<Entry>()
+  for line in text.split_text("\n\n").list()[2].lines() {
+    if line.starts_with(" ") {
+      found[found.size - 1].instructions.add(" {line.trim()}")
+    } else {
+      (times, some(task)) = line.cut_text("  ") else panic("no task in {line}")
+      found.push(Entry {
+        window: window(times, start),
+        title: task.cut('(').0.trim(),
+        minutes: number_before(" min)", task),
+        instructions: "",
+      })
+    }
+  }
+
+  found
+}
+
+// Reads "Sat 07:00" or "Sat 23:30-00:15", as the next such time from `start` on.
+pub fn window(text: Str, start: Minute) -> Window {
+  weekday = weekdays.find(text[..3]) else panic("no day in {text}")
+  first = start + (weekday * day + time_of_day(text[4..9]) - start).floor_mod(week)
+  Window { first, last: first + (time_of_day(text.last_bytes(5)) - first).floor_mod(day) }
+}
+
+fn time_of_day(text: Str) -> Minutes { number(text[..2]) * hour + number(text[3..]) }
+
+// The flour and the water in a row of the table of weights.
+pub fn table_row(name: Str, text: Str) -> (Int, Int) {
+  line =
+    text.lines().first_where(each => each.starts_with("{name}  ")) else panic("no row for {name}")
+  [flour, "g", water, "g"] = line[name.size..].words().list() else panic("no weights in {line}")
+  (number(flour), number(water))
+}
+
+pub fn number_before(words: Str, text: Str) -> Int {
+  (before, some(_)) = text.cut_text(words) else panic("no {words} in {text}")
+  number((before.words().last() else panic("nothing before {words}")).trim_prefix("("))
+}
+
+pub fn rest_of_line(words: Str, text: Str) -> Text {
+  (text.cut_text(words).1 else panic("no {words} in {text}")).cut('\n').0
+}
+
+fn number(digits: Str) -> Int {
+  digits.parse_digits(10) else panic("{digits} isn't a number")
+}

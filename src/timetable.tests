@@ -1,0 +1,103 @@
+import ./bakers { Baker }
+import ./clock { day }
+import ./planner
+import ./printout { Entry, Window, table_row, number_before, rest_of_line }
+import ./samples { Lateness }
+import ./schedule { ColdRest }
+import ./search { Obstacle }
+
+fn titles(cold_rest: ColdRest) -> Text {
+  middle = match cold_rest {
+    :skip => "Shape"
+    :shaped => "Shape, Into the fridge"
+    :bulk => "Into the fridge, Shape"
+  }
+
+  "Feed the starter, Mix, Stretch and fold, Fold again, {middle}, Preheat and bake"
+}
+
+fn start_of(entry: Entry, lateness: u8) -> Int {
+  entry.window.first + (entry.window.last - entry.window.first) * lateness / 255
+}
+
+fn expect_times(baker: Baker, cold_rest: ColdRest, text: Str, lateness: Lateness) {
+  entries = printout.entries(text, baker.start)
+  expect entries.map(entry => entry.title).join(", ") == titles(cold_rest)
+  baker.expect_to_manage(
+    List.filled_by(entries.size, i => (start_of(entries[i], lateness[i]), entries[i].minutes))
+  )
+
+  bake = entries[entries.size - 1]
+  loads = if baker.loads() == 1 { "for" } else { "{baker.loads()} loads of" }
+  expect bake.instructions.contains("preheat for 45 min, then bake {loads} 45 min")
+  expect bake.minutes == 45 + 45 * baker.loads()
+
+  until_cool = bake.minutes + hour
+  expect number_before(" loa", text) == baker.loaves
+  expect printout.window(rest_of_line("ready to cut ", text), baker.start)
+    == Window { first: bake.window.first + until_cool, last: bake.window.last + until_cool }
+}
+
+fn expect_weights(baker: Baker, text: Str) {
+  [feed, mix, ..] = printout.entries(text, baker.start).map(entry => entry.instructions)
+    else panic("there are too few tasks")
+  seed = table_row("Old starter", text)
+  fed = (number_before(" g flour", feed), number_before(" g water", feed))
+  mixed = (number_before(" g flour", mix), number_before(" g water", mix))
+
+  total = (seed.0 + fed.0 + mixed.0, seed.1 + fed.1 + mixed.1)
+  expect total == (baker.flour, baker.water()) and number_before(" g salt", mix) == baker.salt
+  expect ["Feeding", "Mix", "Total"].map(name => table_row(name, text)) == [fed, mixed, total]
+
+  // The old starter is as wet as the baker keeps it, to the nearest gram.
+  seed_grams = number_before(" g starter", feed)
+  parts = baker.fed.0 + baker.fed.1
+  expect seed.0 + seed.1 == seed_grams
+  expect (seed.0 * parts - seed_grams * baker.fed.0).abs() * 2 <= parts
+
+  starter_grams = seed_grams + fed.0 + fed.1
+  expect number_before(" g of the fed starter", mix) == starter_grams
+  expect baker.flour * number_before("% starter", text) / 100 == starter_grams
+}
+
+fn expect_faithful(baker: Baker, cold_rest: ColdRest, plan: Plan, lateness: Lateness) {
+  text = show(plan)
+  expect_weights(baker, text)
+  for landing in [[0; 7], lateness, [255; 7]] { expect_times(baker, cold_rest, text, landing) }
+
+  // The windows and the lengths are exactly the plan's.
+  entries = printout.entries(text, baker.start)
+  for i, task in plan.batch.routine.tasks() {
+    expect entries[i].window
+      == Window { first: plan.windows.earliest.at(task), last: plan.windows.latest.at(task) }
+    expect entries[i].minutes == plan.batch.routine.minutes(task)
+  }
+}
+
+test "a baker who follows the printed timetable keeps the rules" (
+  baker: Baker,
+  cold_rest: ColdRest,
+  lateness: Lateness,
+) {
+  set_time_limit(600s)
+
+  // A refusal prints no timetable. planner.tests checks that it's deserved.
+  found = planner.plans(baker.request(), [cold_rest]) catch Obstacle(_) { return }
+  expect_faithful(baker, cold_rest, found[0], lateness)
+}
+
+test "so does one with odd weights and three loads, from Sunday into Monday" {
+  baker = Baker {
+    flour: 1237,
+    loaves: 5,
+    oven_holds: 2,
+    fed: (5, 3),
+    reading: (0, 22),
+    start: 6 * day + 7 * hour,
+    notice: 29 * hour,
+  }
+
+  cold_rest = each(ColdRest.all)
+  plan = planner.plans(baker.request(), [cold_rest])[0]
+  expect_faithful(baker, cold_rest, plan, [255, 0, 255, 0, 255, 0, 255])
+}
