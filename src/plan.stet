@@ -12,6 +12,7 @@ pub type Plan {
 }
   claim @batch.weights.adds_up_to(@request.recipe)
   claim @batch.is_for(@request) and Batch.of(@request, @batch.method) == @batch
+  claim can_measure_water(@request, @batch.method)
   // No window is empty, so the claims below are about something.
   claim @windows.allow(@windows.earliest)
   claim every times: Times {
@@ -60,9 +61,15 @@ pub type Plan {
     }
   }
 
+// The baker is told whole degrees, and a fraction of one more can overproof a loaf.
+pub fn can_measure_water(request: Request, method: Method) -> Bool {
+  request.scale.as_shown(method.water) == method.water
+}
+
 // These exact times keep every rule, so `Plan.of` has no reason to refuse them.
 pub spec fn is_sound(request: Request, batch: Batch, times: Times) -> Bool {
-  times.avoid(request.diary, batch.routine)
+  can_measure_water(request, batch.method)
+    and times.avoid(request.diary, batch.routine)
     and times.are_in_order(batch.routine)
     and request.start <= times.feed
     and request.ready.from <= times.bake + batch.routine.gap(:bake) <= request.ready.to
@@ -84,6 +91,7 @@ pub fn Plan.of(request: Request, method: Method, windows: Windows) -> Plan? {
   batch = try Batch.of(request, method)
   until_cool = batch.routine.gap(:bake)
   is_safe = Task.all.all(task => windows.width(task) >= 0)
+    and can_measure_water(request, method)
     and request.start <= windows.earliest.feed
     and request.ready.from <= windows.earliest.bake + until_cool
     and windows.latest.bake + until_cool <= request.ready.to

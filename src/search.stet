@@ -126,7 +126,7 @@ fn Attempt.run(self) -> Outcome {
     for water in waters {
       invariant outcome.is_sound(@request)
 
-      batch = Batch.of(@request, Method { ..fed.method, water })
+      batch = Batch.of(@request, Method { ..fed.method, water: @request.scale.as_shown(water) })
         else panic("the water's temperature doesn't change the weights")
       mixed = Progress {
         times: fed.times,

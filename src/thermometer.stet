@@ -17,11 +17,22 @@ pub fn read_temperature(word: Str) -> (Temperature, Scale)? {
   (try Temperature.of((fahrenheit.units - 32 * degree) * 5 / 9), :fahrenheit)
 }
 
-// To the nearest degree.
-pub fn Scale.show(self, temperature: Temperature) -> Text {
+fn Scale.nearest_degree(self, temperature: Temperature) -> Int {
   match self {
-    :celsius => "{(temperature + degree / 2) / degree}C"
-    :fahrenheit => "{(temperature * 9 / 5 + degree / 2) / degree + 32}F"
+    :celsius => (temperature + degree / 2) / degree
+    :fahrenheit => (temperature * 9 / 5 + degree / 2) / degree + 32
+  }
+}
+
+pub fn Scale.show(self, temperature: Temperature) -> Text {
+  "{@nearest_degree(temperature)}{if self is :celsius { "C" } else { "F" }}"
+}
+
+// The temperature that someone gets by following `show`.
+pub fn Scale.as_shown(self, temperature: Temperature) -> Temperature {
+  match self {
+    :celsius => @nearest_degree(temperature) * degree
+    :fahrenheit => (@nearest_degree(temperature) - 32) * degree * 5 / 9
   }
 }
 
@@ -35,4 +46,11 @@ test "whole degrees are shown as they were read" {
   word = each("0C", "38C", "32F", "39F", "71F", "100F")
   (temperature, scale) = read_temperature(word) else panic("it's in range")
   expect scale.show(temperature) == word
+}
+
+test "every temperature reads back as `as_shown` says" {
+  scale = each(Scale.all)
+  for temperature in 0..=38 * degree {
+    expect read_temperature(scale.show(temperature)) == (scale.as_shown(temperature), scale)
+  }
 }

@@ -2,7 +2,8 @@ import ./bakers { Baker }
 import ./clock { day }
 import ./planner
 import ./printout { Entry, Window, table_row, number_before, rest_of_line }
-import ./samples { Lateness }
+import ./rehearsal
+import ./samples { Lateness, pick }
 import ./schedule { ColdRest }
 import ./search { Obstacle }
 
@@ -60,10 +61,20 @@ fn expect_weights(baker: Baker, text: Str) {
   expect baker.flour * number_before("% starter", text) / 100 == starter_grams
 }
 
+fn expect_bread(baker: Baker, plan: Plan, text: Str, lateness: Lateness) {
+  times = pick(plan.windows, lateness)
+  loaf = rehearsal.last_load(baker, text, times)
+  expect loaf.proof <= number_before("%, and over", text) * percent <= 100 * percent
+  expect loaf == plan.batch.forecast(times).last_load
+}
+
 fn expect_faithful(baker: Baker, cold_rest: ColdRest, plan: Plan, lateness: Lateness) {
   text = show(plan)
   expect_weights(baker, text)
-  for landing in [[0; 7], lateness, [255; 7]] { expect_times(baker, cold_rest, text, landing) }
+  for landing in [[0; 7], lateness, [255; 7]] {
+    expect_times(baker, cold_rest, text, landing)
+    expect_bread(baker, plan, text, landing)
+  }
 
   // The windows and the lengths are exactly the plan's.
   entries = printout.entries(text, baker.start)
@@ -100,4 +111,12 @@ test "so does one with odd weights and three loads, from Sunday into Monday" {
   cold_rest = each(ColdRest.all)
   plan = planner.plans(baker.request(), [cold_rest])[0]
   expect_faithful(baker, cold_rest, plan, [255, 0, 255, 0, 255, 0, 255])
+}
+
+// A plan for water at 12C used to say 54F, which is warmer by enough to overproof this loaf.
+test "water that's printed in Fahrenheit is the water that was forecast" {
+  baker = Baker { flour: 1750, rise: 4, scale: :fahrenheit, reading: (0, 21) }
+  plan = planner.plans(baker.request(), [:skip])[0]
+  expect show(plan).contains("water at 54F")
+  expect_faithful(baker, :skip, plan, [0, 0, 0, 0, 255, 255, 255])
 }

@@ -38,7 +38,9 @@ spec fn Attempt.awaits(self, progress: Progress, task: Task, batch: Batch) -> Bo
 }
 
 spec fn Attempt.is_about(self, batch: Batch) -> Bool {
-  Batch.of(@request, batch.method) == batch and batch.routine == @routine
+  Batch.of(@request, batch.method) == batch
+    and batch.routine == @routine
+    and plan.can_measure_water(@request, batch.method)
 }
 
 spec fn Attempt.can_feed(self, fed: Fed) -> Bool {
