@@ -144,3 +144,27 @@ test "the bread is good even if the kitchen is coldest in the middle of a window
     expect plan.batch.forecast(Times { ..times, shape: plan.windows.latest.shape }).is_good()
   }
 }
+
+test "the bread is good even if the kitchen turns cold in the middle of the shaping window" {
+  baker = Baker {
+    flour: 1328,
+    hydration: 68,
+    salt: 26,
+    loaves: 2,
+    oven_holds: 2,
+    rise: 5,
+    fed: (2, 1),
+    reading: (916, 27),
+    later_reading: (26, 17),
+    start: 7157,
+    notice: 2543,
+    patience: 176,
+    outings: [(1763, 192), (2829, 205)],
+  }
+
+  plan = plans(baker.request(), [:skip])[0]
+  for shape in plan.windows.earliest.shape..=plan.windows.latest.shape {
+    times = Times { ..plan.windows.latest, shape, bake: plan.windows.earliest.bake }
+    expect plan.batch.forecast(times).is_good()
+  }
+}

@@ -54,12 +54,10 @@ fn stretched(plan: Plan, task: Task, side: Side, round: Round) -> Plan? {
 fn extremes(plan: Plan) -> List<Times> {
   var all: List<Times> = [plan.windows.earliest]
   for task in Task.all {
-    if task is :first_fold | :second_fold { continue }
-    count = all.size
-    for at in plan.windows.earliest.at(task) + 1..=plan.windows.latest.at(task) {
-      if at != plan.windows.latest.at(task) and not starts_cold(plan, task, at) { continue }
-      for i in 0..count {
-        var late = all[i]
+    if task is :first_fold | :second_fold or plan.windows.width(task) == 0 { continue }
+    for i in 0..all.size {
+      var late = all[i]
+      for at in low_points(plan, task, late) + [plan.windows.latest.at(task)] {
         late.at(task) = at
         all.push(late)
       }
@@ -69,8 +67,27 @@ fn extremes(plan: Plan) -> List<Times> {
   all
 }
 
-// The jar and the flour start at the room's temperature, so a dip inside a window can be worse than
-// either end of it.
-fn starts_cold(plan: Plan, task: Task, at: Minute) -> Bool {
-  task is :feed | :mix and at % step_minutes == 0 and plan.request.kitchen.dips_at(step_of(at))
+// The times inside a task's window that could make poorer bread than either end of it does.
+fn low_points(plan: Plan, task: Task, times: Times) -> List<Minute> {
+  var points = List<Minute>()
+  (first, last) = (plan.windows.earliest.at(task), plan.windows.latest.at(task))
+  room = plan.request.kitchen
+  if task is :feed | :mix {
+    // The jar and the flour start at the room's temperature.
+    for at in first + step_minutes..last by step_minutes {
+      if room.dips_at(step_of(at)) { points.push(at) }
+    }
+  } else if task is :shape {
+    // Loaves follow the air faster than the bulk does, so the worst time to divide it is just as
+    // the room turns colder than the dough.
+    undivided = Times { ..times, shape: last }
+    var bulk = plan.batch.dough_at(undivided, first)
+    for at in first + step_minutes..last by step_minutes {
+      was_warming = room.air(step_of(at) - 1) >= bulk.temperature
+      bulk = plan.batch.ferment(bulk, undivided, at - step_minutes, at)
+      if was_warming and room.air(step_of(at)) < bulk.temperature { points.push(at) }
+    }
+  }
+
+  points
 }

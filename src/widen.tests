@@ -17,4 +17,12 @@ test "the bread is good wherever in the windows the baker lands" (bakers: List<L
   }
 }
 
-expect extremes(widened()).size == 32
+test "in a steady kitchen, only the ends of the windows are tried" {
+  steady = example_with([("19C", "21C"), ("22C at 16", "21C at 16")])
+  plan = Plan.of(steady, classic, Windows.exactly(classic_times)) else panic("it's safe")
+  expect extremes(widen(plan)).size == 32
+}
+
+test "the example's kitchen turns colder than the dough, which adds a third time to shape" {
+  expect extremes(widened()).size == 48
+}
