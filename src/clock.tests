@@ -21,3 +21,4 @@ test "a time that's shown reads back as the same time of the week" (at: Minute) 
 
 expect show_range(5 * day + 540, 5 * day + 615) == "Sat 09:00-10:15"
 expect show_range(week, week) == "Mon 00:00"
+expect show_range(week - 30, week + 15) == "Sun 23:30-00:15"

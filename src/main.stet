@@ -20,6 +20,13 @@ data Options {
 Options is cli.Cli { file as "FILE", cold_rest as "--cold-rest" }
 
 fn run(options: Options) -> Text {
+  // The timetable is for the request that was read, with nothing relaxed to make it fit.
+  claim before timetable.show(plan) {
+    any request_file.parse(_) returned request { plan.request == request }
+  }
+
+  claim request_file.parse.calls.size <= 1
+
   if options.example { return request_file.example }
   input = io.reader_or_stdin(options.file?.path()).read_all()
   cold_rests = ColdRest.all.filter(each => options.cold_rest is none or options.cold_rest == each)

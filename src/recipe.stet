@@ -55,6 +55,12 @@ pub fn Recipe.weigh(self, share: Share, dilution: Dilution, usual: Feeding) -> W
     weights.adds_up_to(self) and weights.starter_grams() == @flour * share / 100
   }
 
+  // The old starter is weighed in one lump, so the totals are only true if it's as wet as they say.
+  claim if result is some(weights) {
+    parts = usual.flour + usual.water
+    (weights.seed.flour * parts - weights.seed.grams() * usual.flour).abs() * 2 <= parts
+  }
+
   grams = @flour * share / 100
   starter = try starter_portion(grams, usual)
   seed = try starter_portion(grams / dilution, usual)

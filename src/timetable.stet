@@ -107,6 +107,12 @@ fn outlook(plan: Plan) -> Text {
 }
 
 fn totals(plan: Plan) -> Text {
+  claim before grams_row(name, flour, water) {
+    if name == "Total" {
+      flour == plan.request.recipe.flour and water == plan.request.recipe.water
+    }
+  }
+
   weights = plan.batch.weights
   rows: List<List<Text>> = [
     ["", "Flour", "Water"],

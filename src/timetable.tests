@@ -39,6 +39,20 @@ fn expect_times(baker: Baker, cold_rest: ColdRest, text: Str, lateness: Lateness
     == Window { first: bake.window.first + until_cool, last: bake.window.last + until_cool }
 }
 
+// The summary's hours in the fridge run from the middle of one window to the middle of the next.
+fn expect_cold_rest(baker: Baker, text: Str) {
+  entries = printout.entries(text, baker.start)
+  chill = entries.find_where(entry => entry.title == "Into the fridge") else {
+    expect text.contains("no cold rest")
+    return
+  }
+
+  middles = entries.map(entry => (entry.window.first + entry.window.last) / 2)
+  (when, preheat) = if entries[chill + 1].title == "Shape" { ("before", 0) } else { ("after", 45) }
+  printed = number_before(" h in the fridge {when} shaping", text) * hour
+  expect (middles[chill + 1] + preheat - middles[chill] - printed).abs() <= 30
+}
+
 fn expect_weights(baker: Baker, text: Str) {
   [feed, mix, ..] = printout.entries(text, baker.start).map(entry => entry.instructions)
     else panic("there are too few tasks")
@@ -71,6 +85,7 @@ fn expect_bread(baker: Baker, plan: Plan, text: Str, lateness: Lateness) {
 fn expect_faithful(baker: Baker, cold_rest: ColdRest, plan: Plan, lateness: Lateness) {
   text = show(plan)
   expect_weights(baker, text)
+  expect_cold_rest(baker, text)
   for landing in [[0; 7], lateness, [255; 7]] {
     expect_times(baker, cold_rest, text, landing)
     expect_bread(baker, plan, text, landing)
