@@ -115,6 +115,7 @@ pub fn Plan.of(request: Request, method: Method, windows: Windows) -> Plan? {
       }
     }
   } by {
+    // The worst case covers the earlier loads too, since a dough's proof only grows.
     prove every load in 1..=request.oven_loads {
       batch.dough_at(times, times.bake + 45 * load).proof <= 100 * percent
     } by {

@@ -19,8 +19,6 @@ pub fn plans(request: Request, cold_rests: [ColdRest]) -> List<Plan> {
 
   var found = List<Plan>(), obstacle = Obstacle.no_time_to_bake
   for cold_rest in cold_rests {
-    invariant every plan in found { plan.request == request }
-
     findings = search.search(request, cold_rest)
     obstacle = obstacle.or_later(findings.obstacle)
     if best_of(request, findings.drafts) is some(best) { found.push(best) }

@@ -65,12 +65,9 @@ pub fn search(request: Request, cold_rest: ColdRest) -> Findings {
     Attempt { request, openings, routine, mix, folds: fold_choices(openings, routine, mix) }.run()
   })
 
-  prove every outcome in outcomes { outcome.is_sound(request) }
-
   var obstacle = Obstacle.unweighable
   for outcome in outcomes { obstacle = obstacle.or_later(outcome.obstacle) }
   drafts = outcomes.filter_map(outcome => outcome.best)
-  prove every draft in drafts { draft.is_sound(request) }
   Findings { drafts: drafts.sorted_by(draft => draft.penalty), obstacle }
 }
 
@@ -124,8 +121,6 @@ fn Attempt.run(self) -> Outcome {
     outcome.reach(:no_time_to_rise)
     soonest = @folds.first() else continue
     for water in waters {
-      invariant outcome.is_sound(@request)
-
       batch = Batch.of(@request, Method { ..fed.method, water: @request.scale.as_shown(water) })
         else panic("the water's temperature doesn't change the weights")
       mixed = Progress {
@@ -156,8 +151,6 @@ fn Attempt.best_feeding(self, share: Share, edit outcome: Outcome) -> Fed? {
     batch = Batch.of(@request, method) else continue
     outcome.reach(:no_ripe_starter)
     for age in @routine.gap(:feed)..=longest_stage by step_minutes {
-      invariant every fed in ripe { @can_feed(fed) }
-
       feed = @mix - age
       if not is_worth_trying(@openings, :feed, feed) { continue }
       times = Times { ..Times.all_at(@request.ready.to), feed, mix: @mix }

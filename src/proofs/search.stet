@@ -89,5 +89,6 @@ proof fn folds_complete_a_draft(attempt: Attempt, batch: Batch, unfolded: Times,
   require attempt.lacks_only_folds(batch, unfolded), attempt.adds_folds(unfolded, times)
   claim plan.is_sound(attempt.request, batch, times)
 
+  // Moving the folds leaves the forecast as it was.
   forecast.only_the_past_counts(batch, unfolded, times, step_of(batch.last_load(times)))
 }
