@@ -53,6 +53,25 @@ test "the textbook and the search both find a plan for an easy weekend" {
   expect plans(baker.request(), [cold_rest]) succeeds
 }
 
+// Generated bakers lean toward awkward hours, where the textbook seldom has a plan either.
+test "on ordinary days, the search finds a plan whenever the textbook does" {
+  set_time_limit(120s)
+  cold_rest = each(ColdRest.all)
+  var compared = 0
+  for (start, notice) in [(4 * day + 18 * hour, 42 * hour), (6 * day + 7 * hour, 30 * hour)] {
+    for celsius in [18, 22, 26] {
+      for rise in [4, 7, 10] {
+        baker = Baker { loaves: 2, rise, reading: (0, celsius), start, notice, patience: 5 * hour }
+        if textbook.roomy_plan(baker, cold_rest) is none { continue }
+        expect plans(baker.request(), [cold_rest]) succeeds
+        compared += 1
+      }
+    }
+  }
+
+  expect compared >= 3
+}
+
 test "a plan keeps the rules wherever the baker lands, and a refusal is deserved" (
   baker: Baker,
   cold_rest: ColdRest,
