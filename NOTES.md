@@ -8,12 +8,12 @@
 1. I'm never asked to do anything while I'm busy or asleep, wherever in its window I start it.
 2. The stages keep their order, whichever times I pick from the windows.
 3. The flour and the water that I weigh out add up to my recipe, to the gram, whatever the starter share.
-4. I'm never offered a plan that's predicted to overproof, whichever times I pick from the windows, even if nothing else fits.
+4. I'm never offered a plan that's predicted to overproof, whichever times I pick from the windows, even if nothing else fits. That goes for every oven load, and for the weights and the water temperature as they're printed.
 5. Nothing starts before I can start, and the bread is ready when I asked for it.
 
 ## Other rules that a user would notice
 - Times are weekdays on a wall clock, so the night when the clocks change is an hour out.
-- `ready` means the first such period that ends after `start`. Blocked periods repeat weekly, and hours that end before they begin run into the next day.
+- `ready` means the first such period that ends after `start`, even if it has already begun. Blocked periods repeat weekly, and hours that end before they begin run into the next day.
 - By default there's one loaf, the oven holds every loaf, and the fridge is at 4C.
 - The kitchen changes steadily from each reading to the next, and every day is alike. Output uses the scale of the last `kitchen` line.
 - Temperatures outside 0C to 38C are refused, since the model doesn't cover them. So are weights over a tonne, and timed rises over a week.
