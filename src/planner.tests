@@ -17,6 +17,19 @@ test "in a heat wave, a plan needs the fridge, and with a warm fridge there's no
   expect plans(example_with(heat + [("fridge 4C", "fridge 30C")]), ColdRest.all) fails :overproofs
 }
 
+test "a dough that can't rise by the last chance to bake isn't said to overproof" {
+  hurried: List<(Str, Str)> = [
+    ("Fri 18:00", "Sat 22:00"),
+    ("Sun 10:00-13:00", "Sun"),
+    ("Sat 19:30-22:00", "Sun 14:00-23:00"),
+  ]
+  expect plans(example_with(hurried), ColdRest.all) fails :no_time_to_rise
+
+  // The advice is to try a warmer spot, and it works.
+  warmth: List<(Str, Str)> = [("19C at 05", "25C at 05"), ("22C at 16", "28C at 16")]
+  expect plans(example_with(hurried + warmth), ColdRest.all) succeeds
+}
+
 fn expect_to_suit(baker: Baker, cold_rest: ColdRest, plan: Plan, lateness: Lateness) {
   weights = plan.batch.weights
   expect weights.seed.flour + weights.feed.flour + weights.mix.flour == baker.flour
