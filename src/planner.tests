@@ -58,6 +58,19 @@ fn has_time_to_bake(baker: Baker) -> Bool {
   }
 }
 
+fn expect_to_deserve(baker: Baker, cold_rest: ColdRest, obstacle: Obstacle) {
+  expect textbook.roomy_plan(baker, cold_rest)?.windows is none
+  expect (obstacle == :no_time_to_bake) == not has_time_to_bake(baker)
+  expect obstacle != :unweighable
+
+  // One reason sends the baker somewhere colder, and the others somewhere warmer.
+  if obstacle == :overproofs {
+    expect textbook.could_rise(baker, cold_rest)
+  } else {
+    expect not textbook.overproofs(baker, cold_rest)
+  }
+}
+
 // Without this, a textbook that never found a plan would excuse every refusal.
 test "the textbook and the search both find a plan for an easy weekend" {
   baker = Baker { reading: (0, 23), rise: 5, notice: 46 * hour, patience: 5 * hour }
@@ -85,6 +98,37 @@ test "on ordinary days, the search finds a plan whenever the textbook does" {
   expect compared >= 3
 }
 
+// Generated bakers are seldom this near the line between too slow and too fast.
+test "a baker who's short of time, or out for most of the day, is given the right reason" {
+  set_time_limit(120s)
+  cold_rest = each(ColdRest.all)
+  var reasons = Set<Obstacle>()
+  for out in [8, 13, 18] {
+    for celsius in [16, 20, 24, 28, 32] {
+      for rise in [3, 6, 9, 12] {
+        baker = Baker {
+          loaves: 3,
+          rise,
+          reading: (0, celsius),
+          fridge: 15,
+          start: 4 * day + 23 * hour,
+          notice: 20 * hour,
+          patience: 5 * hour,
+          outings: [(out * hour, 5 * hour), (20 * hour, 5 * hour)],
+        }
+
+        _ = plans(baker.request(), [cold_rest]) catch Obstacle(obstacle) {
+          expect_to_deserve(baker, cold_rest, obstacle)
+          _ = reasons.add(obstacle)
+          continue
+        }
+      }
+    }
+  }
+
+  expect reasons.has(:overproofs) and reasons.has(:no_time_to_rise)
+}
+
 test "a plan keeps the rules wherever the baker lands, and a refusal is deserved" (
   baker: Baker,
   cold_rest: ColdRest,
@@ -92,9 +136,7 @@ test "a plan keeps the rules wherever the baker lands, and a refusal is deserved
 ) {
   set_time_limit(600s)
   found = plans(baker.request(), [cold_rest]) catch Obstacle(obstacle) {
-    expect textbook.roomy_plan(baker, cold_rest)?.windows is none
-    expect (obstacle == :no_time_to_bake) == not has_time_to_bake(baker)
-    expect obstacle != :unweighable
+    expect_to_deserve(baker, cold_rest, obstacle)
     return
   }
 
