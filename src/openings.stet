@@ -2,7 +2,7 @@
 import ./clock { Minute, Minutes, Period }
 import ./dough { step_minutes }
 import ./request { Request }
-import ./schedule { Routine, Task }
+import ./schedule { Routine, Task, Times }
 
 pub type Openings {
   pub readonly request: read Request,
@@ -70,6 +70,22 @@ pub fn Openings.next(self, task: Task, from: Minute) -> Minute? {
   }
 
   none
+}
+
+// The last time for each task that leaves room for the ones after it. If there's none, it's before
+// `start`.
+pub fn Openings.last_chances(self) -> Times {
+  claim every task: Task { result.at(task) <= @request.ready.to - @routine.gap(:bake) }
+
+  var at = (@request.ready.to - @routine.gap(:bake)).floor_div(step_minutes) * step_minutes
+  var times = Times.all_at(at)
+  for task in reverse @routine.tasks() {
+    if task is not :bake { at -= @routine.gap(task) }
+    while at >= @start and not @fit(task, at) { at -= step_minutes }
+    times.at(task) = at
+  }
+
+  times
 }
 
 // Whether this is the first or the last chance for a while.

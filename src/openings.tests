@@ -22,3 +22,12 @@ test "the bake fits only where the bread would be ready on time" {
   expect openings.next(:bake, openings.start) == at("Sun 07:45")
   expect openings.fit(:bake, at("Sun 09:45")) and openings.next(:bake, at("Sun 09:50")) is none
 }
+
+test "a task's last chance leaves room for the tasks after it" {
+  last = Openings(example_with([]), routine).last_chances()
+  expect last.bake == at("Sun 09:45") and last.chill == at("Sat 22:55")
+  expect last.shape == at("Sat 22:35") and last.first_fold == at("Sat 19:25")
+
+  late = Openings(example_with([("Fri 18:00", "Sun 07:00")]), routine)
+  expect late.last_chances().chill < late.start
+}

@@ -103,18 +103,18 @@ test "a baker who's short of time, or out for most of the day, is given the righ
   set_time_limit(120s)
   cold_rest = each(ColdRest.all)
   var reasons = Set<Obstacle>()
-  for out in [8, 13, 18] {
+  for (out, notice) in [(8, 20), (13, 20), (18, 20), (13, 36)] {
     for celsius in [16, 20, 24, 28, 32] {
       for rise in [3, 6, 9, 12] {
         baker = Baker {
           loaves: 3,
           rise,
           reading: (0, celsius),
-          fridge: 15,
+          fridge: 20,
           start: 4 * day + 23 * hour,
-          notice: 20 * hour,
+          notice: notice * hour,
           patience: 5 * hour,
-          outings: [(out * hour, 5 * hour), (20 * hour, 5 * hour)],
+          outings: [(out * hour, 5 * hour), (notice * hour, 5 * hour)],
         }
 
         _ = plans(baker.request(), [cold_rest]) catch Obstacle(obstacle) {

@@ -61,8 +61,10 @@ pub fn search(request: Request, cold_rest: ColdRest) -> Findings {
     if is_worth_trying(openings, :mix, at) { mixes.push(at) }
   }
 
+  last_chances = openings.last_chances()
   outcomes = parallel.map(mixes, mix => {
-    Attempt { request, openings, routine, mix, folds: fold_choices(openings, routine, mix) }.run()
+    folds = fold_choices(openings, routine, mix)
+    Attempt { request, openings, routine, last_chances, mix, folds }.run()
   })
 
   var obstacle = Obstacle.unweighable
@@ -94,11 +96,15 @@ type Attempt {
   request: read Request,
   openings: read Openings,
   routine: Routine,
+  last_chances: Times,
   mix: Minute,
   folds: List<Folds>,
 }
   claim @openings.request == @request and @openings.routine == @routine
   claim @routine.oven_loads == @request.oven_loads and @request.permits(@routine, :mix, @mix)
+  claim every task: Task {
+    @last_chances.at(task) <= @request.ready.to - @routine.gap(:bake)
+  }
   claim every folds in @folds { folds.can_follow(@mix, @request, @routine) }
 
 type Outcome { best: Draft? = none, obstacle: Obstacle = :unweighable }
@@ -251,7 +257,9 @@ fn Attempt.chances(
   claim every chance in result { @advances(progress, task, batch, chance) }
 
   var chances = List<Progress>(), dough = progress.dough, now = progress.now
-  last = min(progress.now + longest_stage, @request.ready.to - @routine.gap(:bake))
+
+  // What the dough does after the task's last chance is no reason for a refusal.
+  last = min(progress.now + longest_stage, @last_chances.at(task))
   for at in progress.next_task_from..=last by step_minutes {
     invariant batch.predicts(dough, progress.times, now)
     invariant now <= (if task is :bake { at + schedule.preheat_minutes } else { at })

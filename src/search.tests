@@ -30,7 +30,8 @@ test "with no draft, it says how far it got" {
     ("flour 1000g", "flour 10g", Obstacle.unweighable),
     ("Fri 18:00", "Sun 09:30", Obstacle.no_ripe_starter),
     ("Fri 18:00", "Sat 22:00", Obstacle.no_time_to_rise),
-    ("Sat 11:30-15:00", "Sat 09:00-23:00", Obstacle.overproofs),
+    ("Sat 11:30-15:00", "Sat 09:00-23:00", Obstacle.no_time_to_rise),
+    ("fridge 4C", "fridge 20C\nbusy Sat 17:00-23:00", Obstacle.overproofs),
   )
   expect search(example_with([(before, after)]), :shaped) == Findings { drafts: [], obstacle }
 }
