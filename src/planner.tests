@@ -30,6 +30,26 @@ test "a dough that can't rise by the last chance to bake isn't said to overproof
   expect plans(example_with(hurried + warmth), ColdRest.all) succeeds
 }
 
+test "the loaves can wait in the fridge while the baker is away for two days" {
+  request = example_with([
+    ("Fri 18:00", "Wed 18:00"),
+    ("Mon-Fri 08:30-17:30", "Fri-Sat"),
+    ("fridge 4C", "fridge 3C"),
+  ])
+  expect plans(request, ColdRest.all) succeeds
+}
+
+test "a slow starter in a cold larder gets as long as it needs" {
+  set_time_limit(120s)
+  request = example_with([
+    ("Fri 18:00", "Mon 18:00"),
+    ("in 6h", "in 12h"),
+    ("19C at 05", "9C at 05"),
+    ("22C at 16", "9C at 16"),
+  ])
+  expect plans(request, [:skip]) succeeds
+}
+
 fn expect_to_suit(baker: Baker, cold_rest: ColdRest, plan: Plan, lateness: Lateness) {
   weights = plan.batch.weights
   expect weights.seed.flour + weights.feed.flour + weights.mix.flour == baker.flour
