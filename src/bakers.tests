@@ -18,6 +18,7 @@ pub type Notice = Minutes where 20 * hour <= it <= 50 * hour
 pub type Delay = Minutes where 0 <= it <= 50 * hour
 pub type Spell = Minutes where 1 <= it <= 5 * hour
 pub type PartOfDay = Minutes where 1 <= it < day
+pub type Days = Int where 0 <= it <= 4
 
 // The defaults are for tests that write a baker by hand.
 pub data Baker {
@@ -36,7 +37,14 @@ pub data Baker {
   notice: Notice = 40 * hour,                    // from the start until `ready` begins
   patience: Spell = 3 * hour,                    // how long `ready` lasts
   outings: [(Delay, Spell)?; 2] = [none, none],  // counted from the start
+  days_away: Days = 0,                           // extra days, all blocked, before the bread's day
 }
+
+// Most travelers have no plan, so generated bakers stay at home, where more of them get one.
+pub fn Baker.at_home(self) -> Baker { Baker { ..self, days_away: 0 } }
+
+// When `ready` begins.
+pub fn Baker.due(self) -> Minute { @start + @notice + @days_away * day }
 
 pub fn Baker.water(self) -> Int { @flour * @hydration / 100 }
 
@@ -53,7 +61,7 @@ pub fn Baker.file(self) -> Text {
     oven holds {@oven_holds}
     starter doubled in {@rise}h at 23C fed 1:{@fed.0}:{@fed.1}
     start {weekday(@start)} {clock.show_time(@start)}
-    ready {period(@start + @notice, @patience)}
+    ready {period(@due(), @patience)}
     asleep 23:00-07:00
 
     """
@@ -68,6 +76,8 @@ pub fn Baker.file(self) -> Text {
   for outing in @outings {
     if outing is some((delay, length)) { text.add("busy {period(@start + delay, length)}\n") }
   }
+
+  for before in 1..=@days_away { text.add("busy {weekday(@due() - before * day)}\n") }
 
   text
 }
@@ -90,15 +100,16 @@ pub fn Baker.is_free(self, from: Minute, length: Minutes) -> Bool {
     is_out = @outings.any(
       outing => outing is some((delay, spell)) and delay <= minute - @start < delay + spell
     )
-    if minute < @start or is_out or not (7 * hour <= minute % day < 23 * hour) { return false }
+    is_away = 1 <= @due() / day - minute / day <= @days_away
+    if minute < @start or is_out or is_away or not (7 * hour <= minute % day < 23 * hour) {
+      return false
+    }
   }
 
   true
 }
 
-pub fn Baker.wants_bread_at(self, at: Minute) -> Bool {
-  @notice <= at - @start <= @notice + @patience
-}
+pub fn Baker.wants_bread_at(self, at: Minute) -> Bool { @due() <= at <= @due() + @patience }
 
 // Takes the start and the length of each task, in the order that they should come in.
 pub fn Baker.expect_to_manage(self, work: [(Minute, Minutes)]) {

@@ -118,6 +118,22 @@ test "on ordinary days, the search finds a plan whenever the textbook does" {
   expect compared >= 3
 }
 
+test "however long the baker is away, the search finds a plan if the textbook does" {
+  set_time_limit(120s)
+  days_away = each(1..=4)
+  var compared = 0
+  for (celsius, rise, fridge) in [(20, 10, 3), (23, 6, 0), (26, 8, 1)] {
+    baker = Baker { rise, reading: (0, celsius), fridge, notice: 46 * hour, days_away }
+    if textbook.roomy_plan(baker, :shaped) is none { continue }
+    plan = plans(baker.request(), [:shaped])[0]
+    expect_to_suit(baker, :shaped, plan, [0; 7])
+    expect_to_suit(baker, :shaped, plan, [255; 7])
+    compared += 1
+  }
+
+  expect compared >= 1
+}
+
 // Generated bakers are seldom this near the line between too slow and too fast.
 test "a baker who's short of time, or out for most of the day, is given the right reason" {
   set_time_limit(120s)
@@ -150,11 +166,12 @@ test "a baker who's short of time, or out for most of the day, is given the righ
 }
 
 test "a plan keeps the rules wherever the baker lands, and a refusal is deserved" (
-  baker: Baker,
+  drawn: Baker,
   cold_rest: ColdRest,
   landings: [Lateness; 8],
 ) {
   set_time_limit(600s)
+  baker = drawn.at_home()
   found = plans(baker.request(), [cold_rest]) catch Obstacle(obstacle) {
     expect_to_deserve(baker, cold_rest, obstacle)
     return

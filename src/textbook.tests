@@ -78,7 +78,7 @@ fn is_due(baker: Baker, batch: Batch, times: Times, task: Task, at: Minute) -> B
     (:feed | :first_fold | :second_fold, _) => true
     (:mix, _) => batch.starter_at(times, at).gas >= 110 * percent
     // Chilled dough stays in the fridge until the bread is nearly wanted.
-    (:shape, :bulk) if at < baker.start + baker.notice - 5 * hour => false
+    (:shape, :bulk) if at < baker.due() - 5 * hour => false
     (:shape, _) => batch.dough_at(times, at).gas >= 40 * percent
     (:chill, :bulk) => batch.dough_at(times, at).gas >= 30 * percent
     (:chill, _) => batch.dough_at(times, at).proof >= 48 * percent
@@ -115,7 +115,7 @@ pub fn could_rise(baker: Baker, cold_rest: ColdRest) -> Bool {
 }
 
 fn last_chances(baker: Baker, routine: Routine) -> Times? {
-  var at = (baker.start + baker.notice + baker.patience) / 5 * 5
+  var at = (baker.due() + baker.patience) / 5 * 5
   var times = Times.all_at(at)
   for task in reverse routine.tasks() {
     at -= routine.gap(task)

@@ -101,11 +101,12 @@ fn expect_faithful(baker: Baker, cold_rest: ColdRest, plan: Plan, lateness: Late
 }
 
 test "a baker who follows the printed timetable keeps the rules" (
-  baker: Baker,
+  drawn: Baker,
   cold_rest: ColdRest,
   lateness: Lateness,
 ) {
   set_time_limit(600s)
+  baker = drawn.at_home()
 
   // A refusal prints no timetable. planner.tests checks that it's deserved.
   found = planner.plans(baker.request(), [cold_rest]) catch Obstacle(_) { return }
