@@ -19,7 +19,8 @@
 - Temperatures outside 0C to 38C are refused, since the model doesn't cover them. So are weights over a tonne, and timed rises over a week.
 - The starter is as wet as the feeding in its timed rise, and is taken to be as lively when it's fed as it was then.
 - Salt slows the dough. The kind of flour counts only through the timed rise, and the amount of water only through the heat that it holds.
-- The search tries starter at 5% to 40% of the flour, feedings from 1:1:1 to 1:10:10 (or as wet as the starter is), water at 12C to 36C (or the nearest whole degrees F), and at most one cold rest of 3 to 48 hours.
+- The search tries starter at 5% to 40% of the flour, feedings from 1:1:1 to 1:10:10 (or as wet as the starter is), water at 12C to 36C (or the nearest whole degrees F), and at most one cold rest, of 3 hours or more.
+- It tries waits of over 48 hours between tasks only if no shorter plan with that kind of cold rest fits.
 - All of the bake is hands-on: 45 minutes to preheat, and 45 for each load. The hour of cooling isn't.
 - The starter has doubled before the mix, the dough has risen by 35% before shaping, and a loaf is at least 65% proofed and has regained some gas before it's baked.
 - Of the safe plans, it prefers wide windows, a loaf that's about 82% proofed, and ordinary amounts of starter and warmth. Windows stop at two hours for feeding and baking, half an hour for folds and an hour for the rest.

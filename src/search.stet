@@ -1,7 +1,7 @@
 // Tries starter shares, feedings, water temperatures and times, and drafts the ones that make good
 // bread. A draft has exact times, and is only a proposal until plan.stet accepts it.
 import parallel
-import ./clock { Minute, hour }
+import ./clock { Minute, Minutes, hour, week }
 import ./dough { Dough, Temperature, percent, step_minutes }
 import ./forecast { Batch, Forecast, Method, is_ready_to_bake, is_ready_to_shape }
 import ./kitchen { step_of }
@@ -19,7 +19,9 @@ part proofs/search
 const shares: [Share; 7] = [20, 15, 25, 10, 30, 5, 40]
 const dilutions: [Dilution; 4] = [3, 5, 11, 21]  // From 1:1:1 to 1:10:10.
 const waters: [Temperature; 5] = [24_000, 30_000, 18_000, 36_000, 12_000]
-const longest_stage = 48 * hour
+
+// Longer waits make the search slow, so they're only tried when nothing else fits.
+const usual_patience = 48 * hour
 
 pub data Draft { method: Method, times: Times, penalty: Int }
 
@@ -48,6 +50,19 @@ pub data Findings { drafts: List<Draft>, obstacle: Obstacle }
 pub fn search(request: Request, cold_rest: ColdRest) -> Findings {
   claim every draft in result.drafts { draft.is_sound(request) }
 
+  usual = search_within(request, cold_rest, usual_patience)
+  available = request.ready.to - request.start
+  if usual.drafts.is_empty() and available > usual_patience {
+    search_within(request, cold_rest, available)
+  } else {
+    usual
+  }
+}
+
+// Neither the starter nor the dough waits longer than `patience` for its next task.
+fn search_within(request: Request, cold_rest: ColdRest, patience: Minutes) -> Findings {
+  claim every draft in result.drafts { draft.is_sound(request) }
+
   routine = Routine { cold_rest, oven_loads: request.oven_loads }
   openings = Openings(request, routine)
   if openings.next(:bake, openings.start) is none {
@@ -64,7 +79,7 @@ pub fn search(request: Request, cold_rest: ColdRest) -> Findings {
   last_chances = openings.last_chances()
   outcomes = parallel.map(mixes, mix => {
     folds = fold_choices(openings, routine, mix)
-    Attempt { request, openings, routine, last_chances, mix, folds }.run()
+    Attempt { request, openings, routine, patience, last_chances, mix, folds }.run()
   })
 
   var obstacle = Obstacle.unweighable
@@ -96,6 +111,7 @@ type Attempt {
   request: read Request,
   openings: read Openings,
   routine: Routine,
+  patience: Minutes,
   last_chances: Times,
   mix: Minute,
   folds: List<Folds>,
@@ -156,7 +172,7 @@ fn Attempt.best_feeding(self, share: Share, edit outcome: Outcome) -> Fed? {
     method = Method { share, dilution, water: waters[0], cold_rest: @routine.cold_rest }
     batch = Batch.of(@request, method) else continue
     outcome.reach(:no_ripe_starter)
-    for age in @routine.gap(:feed)..=longest_stage by step_minutes {
+    for age in @routine.gap(:feed)..=@patience by step_minutes {
       feed = @mix - age
       if not is_worth_trying(@openings, :feed, feed) { continue }
       times = Times { ..Times.all_at(@request.ready.to), feed, mix: @mix }
@@ -259,7 +275,7 @@ fn Attempt.chances(
   var chances = List<Progress>(), dough = progress.dough, now = progress.now
 
   // What the dough does after the task's last chance is no reason for a refusal.
-  last = min(progress.now + longest_stage, @last_chances.at(task))
+  last = min(progress.now + @patience, @last_chances.at(task))
   for at in progress.next_task_from..=last by step_minutes {
     invariant batch.predicts(dough, progress.times, now)
     invariant now <= (if task is :bake { at + schedule.preheat_minutes } else { at })
@@ -319,12 +335,12 @@ fn Attempt.with_folds(self, times: Times) -> Times {
 // Guesses how narrow the windows will be. Neighboring tasks share the slack between them.
 fn Attempt.crowding(self, times: Times) -> Int {
   tasks = @routine.tasks()
-  var total = 0, slack_before = longest_stage
+  var total = 0, slack_before = week
   for i, task in tasks {
     slack_after = if tasks.get(i + 1) is some(next) {
       (times.at(next) - times.at(task) - @routine.gap(task)) / 2
     } else {
-      longest_stage
+      week
     }
 
     leeway = @openings.leeway(task, times.at(task)) else panic("each task was put where it fits")
