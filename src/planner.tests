@@ -1,7 +1,9 @@
 import ./bakers { Baker }
 import ./clock { day, hour, week }
+import ./request_file
 import ./samples { Lateness, example_with, pick }
 import ./schedule { Task, Times }
+import ./starter
 import ./textbook
 
 test "the example's best plan proofs overnight in the fridge, with half an hour for each task" {
@@ -277,5 +279,35 @@ test "the bread is good even if the kitchen turns cold in the middle of the shap
   for shape in plan.windows.earliest.shape..=plan.windows.latest.shape {
     times = Times { ..plan.windows.latest, shape, bake: plan.windows.earliest.bake }
     expect plan.batch.forecast(times).is_good()
+  }
+}
+
+test "the starter isn't past its peak if it's fed during a warm spell inside its window" {
+  request = request_file.parse("""
+    flour 400
+    water 272
+    salt 8
+    loaves 2
+    oven holds 1
+    starter doubled in 8h at 20C fed 1:1:1
+    start Sat 14:30
+    ready Sun 18:30-03:00
+    asleep 22:00-08:00
+    kitchen 14C at 01:10
+    kitchen 14C at 02:30
+    kitchen 30C at 02:40
+    kitchen 30C at 17:00
+    kitchen 14C at 17:10
+    kitchen 14C at 18:30
+    kitchen 30C at 19:00
+    kitchen 14C at 20:00
+    kitchen 30C at 20:30
+    kitchen 14C at 20:55
+    kitchen 14C at 22:00
+    kitchen 30C at 22:10
+    """)
+  plan = plans(request, [:shaped])[0]
+  for feed in plan.windows.earliest.feed..=plan.windows.latest.feed {
+    expect starter.is_ripe(plan.batch.forecast(Times { ..plan.windows.latest, feed }).starter)
   }
 }
