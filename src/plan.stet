@@ -4,6 +4,7 @@ import ./forecast { Batch, Method }
 import ./kitchen { step_of }
 import ./request { Request }
 import ./schedule { Task, Times, Windows }
+import ./starter
 
 pub type Plan {
   pub readonly request: Request,
@@ -27,6 +28,9 @@ pub type Plan {
     if @windows.allow(times) {
       not @batch.dough_at(times, @batch.last_load(times)).is_overproofed()
     }
+  }
+  claim every times: Times {
+    if @windows.allow(times) { starter.is_ripe(@batch.starter_at(times, times.mix)) }
   }
   // Overproofing again, for each load that the baker's own oven needs, in case `last_load` is
   // wrong.
