@@ -130,7 +130,43 @@ pub fn Batch.ferment(self, dough: Dough, times: Times, from: Minute, to: Minute)
 }
 
 pub fn Batch.starter_at(self, times: Times, at: Minute) -> Dough {
+  claim result == @jar_by(step_of(times.feed), step_of(at))
+
   @jar_at(step_of(times.feed), step_of(at))
+}
+
+pub spec fn Batch.is_ripe_at_mix(self, times: Times) -> Bool {
+  starter.is_ripe(@jar_by(step_of(times.feed), step_of(times.mix)))
+}
+
+// Whether the starter is ripe at the mix, whichever times are picked from the windows. They're all
+// tried, since a jar's gas rises and then sinks, and it starts at the room's changing temperature.
+pub fn Batch.has_ripe_starter(self, windows: Windows) -> Bool {
+  proved require windows.latest.feed <= windows.earliest.mix
+  claim every times: Times {
+    if result and windows.allow(times) { @is_ripe_at_mix(times) }
+  }
+
+  claim if windows.is_exact() and @is_ripe_at_mix(windows.earliest) { result }
+
+  every fed in step_of(windows.earliest.feed)..=step_of(windows.latest.feed) {
+    @stays_ripe(fed, step_of(windows.earliest.mix), step_of(windows.latest.mix))
+  }
+}
+
+fn Batch.stays_ripe(self, fed: Int, first: Int, last: Int) -> Bool {
+  proved require fed <= first
+  claim result == every now in first..=last { starter.is_ripe(@jar_by(fed, now)) }
+
+  var jar = @jar_at(fed, first)
+  for now in first..=last {
+    invariant jar == @jar_by(fed, now)
+
+    if not starter.is_ripe(jar) { return false }
+    jar = @step_jar(jar, now)
+  }
+
+  true
 }
 
 pub fn Batch.dough_at(self, times: Times, at: Minute) -> Dough {

@@ -77,6 +77,7 @@ pub spec fn is_sound(request: Request, batch: Batch, times: Times) -> Bool {
     and times.are_in_order(batch.routine)
     and request.start <= times.feed
     and request.ready.from <= times.bake + batch.routine.gap(:bake) <= request.ready.to
+    and batch.is_ripe_at_mix(times)
     and not batch.loaf_by(times, step_of(batch.last_load(times))).is_overproofed()
 }
 
@@ -101,6 +102,7 @@ pub fn Plan.of(request: Request, method: Method, windows: Windows) -> Plan? {
     and windows.latest.bake + until_cool <= request.ready.to
     and windows.are_in_order(batch.routine)
     and windows.avoid(request.diary, batch.routine)
+    and batch.has_ripe_starter(windows)
     and not batch.worst_case(windows).is_overproofed()
   if not is_safe { return none }
 

@@ -32,6 +32,14 @@ test "stages out of order, and a window that ends before it begins, are refused"
   })
 }
 
+test "a window is refused if the starter isn't ripe at one end of it" {
+  expect is_accepted(Windows { ..exact, latest: Times { ..classic_times, feed: at("Fri 19:30") } })
+  expect not is_accepted(Windows {
+    ..exact,
+    latest: Times { ..classic_times, feed: at("Fri 22:45") },
+  })
+}
+
 test "a window is refused if only its far end overproofs" {
   no_dinner = [("busy Sat 19:30-22:00", "")]
   for (end, is_safe) in [("Sat 19:00", true), ("Sat 21:00", false)] {

@@ -124,6 +124,7 @@ pub fn Windows.are_in_order(self, routine: Routine) -> Bool {
   }
 
   claim if @is_exact() and @earliest.are_in_order(routine) { result }
+  claim if result { @latest.feed <= @earliest.mix }
 
   tasks = routine.tasks()
   every i in 1..tasks.size {

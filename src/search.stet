@@ -145,6 +145,13 @@ fn Attempt.run(self) -> Outcome {
     for water in waters {
       batch = Batch.of(@request, Method { ..fed.method, water: @request.scale.as_shown(water) })
         else panic("the water's temperature doesn't change the weights")
+      proof forecast.water_spares_the_jar(
+        @request,
+        fed.method,
+        batch,
+        step_of(fed.times.feed),
+        step_of(@mix),
+      )
       mixed = Progress {
         times: fed.times,
         now: @mix,
@@ -192,7 +199,7 @@ fn Attempt.best_feeding(self, share: Share, edit outcome: Outcome) -> Fed? {
 fn Attempt.finish(self, batch: Batch, jar: Dough, mixed: Progress, edit outcome: Outcome) {
   proved require [Task.shape, :chill, :bake].all(task => @awaits(mixed, task, batch))
   proved require @is_about(batch) and @begins(mixed.times) and @can_fold_by(mixed.next_task_from)
-  proved require outcome.is_sound(@request)
+  proved require batch.is_ripe_at_mix(mixed.times) and outcome.is_sound(@request)
   claim outcome.is_sound(@request)
 
   so_far = penalty.of_method(batch.method) + penalty.of_starter(jar)

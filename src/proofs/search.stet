@@ -47,6 +47,8 @@ spec fn Attempt.can_feed(self, fed: Fed) -> Bool {
   fed.method.cold_rest == @routine.cold_rest
     and fed.times == Times { ..Times.all_at(@request.ready.to), feed: fed.times.feed, mix: @mix }
     and @begins(fed.times)
+    and Batch.of(@request, fed.method) is some(batch)
+    and batch.is_ripe_at_mix(fed.times)
 }
 
 spec fn Attempt.begins(self, times: Times) -> Bool {
@@ -65,6 +67,7 @@ spec fn Attempt.lacks_only_folds(self, batch: Batch, times: Times) -> Bool {
   chilled = times.chill + @routine.gap(:chill)
   @is_about(batch)
     and @begins(times)
+    and batch.is_ripe_at_mix(times)
     and @can_fold_by(min(times.shape, times.chill))
     and @request.permits(@routine, :shape, times.shape)
     and @request.permits(@routine, :bake, times.bake)
