@@ -130,6 +130,9 @@ fn Form.finish(self) -> Request {
   claim if succeeds {
     @flour == result.recipe.flour
       and @water == result.recipe.water
+      and @salt == result.recipe.salt
+      and @loaves == result.recipe.loaves
+      and @scale == result.scale
       and @start == result.start
       and @blocked == result.diary.blocked
   }
@@ -142,6 +145,13 @@ fn Form.finish(self) -> Request {
 
   // The bread isn't due in the past, or a week later than was meant.
   claim if succeeds { result.start < result.ready.to <= result.start + week }
+
+  // And it's due on the weekday and in the hours that were asked for.
+  claim if succeeds {
+    @ready is some(asked)
+      and (result.ready.from - asked.from).floor_mod(week) == 0
+      and result.ready.to - result.ready.from == asked.to - asked.from
+  }
 
   recipe = Recipe {
     flour: @flour else fail Mistake.missing(:flour),
