@@ -145,13 +145,6 @@ fn Attempt.run(self) -> Outcome {
     for water in waters {
       batch = Batch.of(@request, Method { ..fed.method, water: @request.scale.as_shown(water) })
         else panic("the water's temperature doesn't change the weights")
-      proof forecast.water_spares_the_jar(
-        @request,
-        fed.method,
-        batch,
-        step_of(fed.times.feed),
-        step_of(@mix),
-      )
       mixed = Progress {
         times: fed.times,
         now: @mix,

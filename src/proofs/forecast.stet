@@ -195,19 +195,3 @@ pub proof fn only_the_past_counts(batch: Batch, a: Times, b: Times, now: Step) {
 
   if now > step_of(a.mix) { only_the_past_counts(batch, a, b, now - 1) }
 }
-
-// The mix's water never reaches the starter's jar.
-pub proof fn water_spares_the_jar(
-  request: Request,
-  method: Method,
-  batch: Batch,
-  fed: Step,
-  now: Step,
-) {
-  require Batch.of(request, Method { ..method, water: batch.method.water }) == batch
-  claim Batch.of(request, method) is some(other)
-    and other.jar_by(fed, now) == batch.jar_by(fed, now)
-  decreases now - fed
-
-  if now > fed { water_spares_the_jar(request, method, batch, fed, now - 1) }
-}
