@@ -22,10 +22,14 @@ fn portion(flour: Int, water: Int) -> Portion? {
   Portion { flour: try SomeGrams.of(flour), water: try SomeGrams.of(water) }
 }
 
-// The flour and water in some starter, to the nearest gram. It's as wet as its usual feeding.
-fn starter_portion(grams: Grams, usual: Feeding) -> Portion? {
+// The flour in some starter, to the nearest gram. It's as wet as its usual feeding.
+fn flour_in(grams: Int, usual: Feeding) -> Int {
   parts = usual.flour + usual.water
-  flour = (grams * usual.flour + parts / 2) / parts
+  (grams * usual.flour + parts / 2) / parts
+}
+
+fn starter_portion(grams: Int, usual: Feeding) -> Portion? {
+  flour = flour_in(grams, usual)
   portion(flour, grams - flour)
 }
 
@@ -70,5 +74,39 @@ pub fn Recipe.weigh(self, share: Share, dilution: Dilution, usual: Feeding) -> W
     seed,
     feed: try portion(starter.flour - seed.flour, starter.water - seed.water),
     mix: try portion(@flour - starter.flour, @water - starter.water),
+  }
+}
+
+// The grams that the baker really put in the jar.
+pub data Jarful { seed: Int, flour: Int, water: Int } where seed >= 0 and flour >= 0 and water >= 0
+
+pub spec fn Weights.hold(self, jarful: Jarful) -> Bool {
+  @seed.grams() == jarful.seed and @feed.flour == jarful.flour and @feed.water == jarful.water
+}
+
+// The part that would have less than a gram of flour or of water.
+pub table Shortage | title: Str {
+  seed             | "the old starter"
+  feed             | "the feeding"
+  mix              | "the mix"
+}
+
+// All of the jar goes into the mix, with the rest of the recipe.
+pub fn Recipe.weigh_around(self, jarful: Jarful, usual: Feeding) -> Weights {
+  claim if succeeds { result.adds_up_to(self) and result.hold(jarful) }
+  claim if succeeds {
+    parts = usual.flour + usual.water
+    (result.seed.flour * parts - jarful.seed * usual.flour).abs() * 2 <= parts
+  }
+
+  if max(jarful.seed, max(jarful.flour, jarful.water)) > @flour + @water { fail Shortage.mix }
+  seed_flour = flour_in(jarful.seed, usual)
+  seed_water = jarful.seed - seed_flour
+  mix = portion(@flour - seed_flour - jarful.flour, @water - seed_water - jarful.water)
+    else fail Shortage.mix
+  Weights {
+    seed: portion(seed_flour, seed_water) else fail Shortage.seed,
+    feed: portion(jarful.flour, jarful.water) else fail Shortage.feed,
+    mix,
   }
 }

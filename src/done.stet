@@ -1,0 +1,81 @@
+// What the baker has already done, when a bake is under way.
+import ./clock { Minute }
+import ./dough { Temperature }
+import ./recipe { Jarful }
+import ./schedule { ColdRest, Task }
+
+pub type Deed = feed(Jarful) | mix(water: Temperature) | fold | shape | chill
+
+// When each task began. A wait may have been cut short, so only their order is sure.
+pub type Done {
+  feed: Minute? = none,
+  mix: Minute? = none,
+  first_fold: Minute? = none,
+  second_fold: Minute? = none,
+  shape: Minute? = none,
+  chill: Minute? = none,
+  pub readonly jarful: Jarful? = none,
+  pub readonly water: Temperature? = none,
+}
+  claim @has(:feed) == (@jarful is not none) and @has(:mix) == (@water is not none)
+  claim @needs(:mix, :feed) and @needs(:first_fold, :mix) and @needs(:second_fold, :first_fold)
+  claim @needs(:shape, :mix) and @needs(:chill, :mix)
+
+// If the task is done, the other was done before it.
+spec fn Done.needs(self, task: Task, other: Task) -> Bool {
+  if @at(task) is some(later) { @at(other) is some(earlier) and earlier < later }
+}
+
+pub const nothing = Done {}
+
+pub fn Done.at(self, task: Task) -> Minute? {
+  match task {
+    :feed => @feed
+    :mix => @mix
+    :first_fold => @first_fold
+    :second_fold => @second_fold
+    :shape => @shape
+    :chill => @chill
+    :bake => none
+  }
+}
+
+pub fn Done.has(self, task: Task) -> Bool { @at(task) is not none }
+
+pub fn Done.is_past_folding(self) -> Bool { @has(:shape) or @has(:chill) }
+
+// Why a deed can't come next.
+pub table Misstep | message: Str {
+  too_soon        | "it's no later than the task before it"
+  repeated        | "that task is already done"
+  not_fed         | "there's no `did feed` before it"
+  not_mixed       | "there's no `did mix` before it"
+  late_fold       | "a fold can't come after `did shape` or `did chill`"
+}
+
+// Takes the deeds from the first to the last.
+pub fn Done.then(self, deed: Deed, at: Minute) -> Done {
+  if Task.all.any(task => @at(task) is some(earlier) and earlier >= at) { fail Misstep.too_soon }
+  if deed is not :feed(_) and not @has(:feed) { fail Misstep.not_fed }
+  if deed is :fold | :shape | :chill and not @has(:mix) { fail Misstep.not_mixed }
+  match deed {
+    :feed(jarful) if not @has(:feed) => Done { ..self, feed: at, jarful }
+    :mix(water) if not @has(:mix) => Done { ..self, mix: at, water }
+    :fold if @is_past_folding() => fail Misstep.late_fold
+    :fold if not @has(:first_fold) => Done { ..self, first_fold: at }
+    :fold if not @has(:second_fold) => Done { ..self, second_fold: at }
+    :shape if not @has(:shape) => Done { ..self, shape: at }
+    :chill if not @has(:chill) => Done { ..self, chill: at }
+    else => fail Misstep.repeated
+  }
+}
+
+// Whether a bake that began this way can still have that cold rest.
+pub fn Done.allows(self, cold_rest: ColdRest) -> Bool {
+  match (@shape, @chill) {
+    (none, none) => true
+    (some(_), none) => cold_rest is not :bulk
+    (none, some(_)) => cold_rest is :bulk
+    (some(shape), some(chill)) => cold_rest == if shape < chill { :shaped } else { :bulk }
+  }
+}
