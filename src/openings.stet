@@ -72,14 +72,14 @@ pub fn Openings.next(self, task: Task, from: Minute) -> Minute? {
   none
 }
 
-// The last time for each task that leaves room for the ones after it. If there's none, it's before
-// `start`.
+// For each task that's left, the last time that leaves room for the ones after it. If there's none,
+// it's before `start`.
 pub fn Openings.last_chances(self) -> Times {
   claim every task: Task { result.at(task) <= @request.ready.to - @routine.gap(:bake) }
 
   var at = (@request.ready.to - @routine.gap(:bake)).floor_div(step_minutes) * step_minutes
   var times = Times.all_at(at)
-  for task in reverse @routine.tasks() {
+  for task in reverse @routine.tasks_left() {
     if task is not :bake { at -= @routine.gap(task) }
     while at >= @start and not @fit(task, at) { at -= step_minutes }
     times.at(task) = at

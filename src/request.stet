@@ -1,9 +1,10 @@
 // What the baker asks for.
 import ./clock { Minute, Period }
 import ./diary { Diary }
+import ./done { Done }
 import ./kitchen { Kitchen }
 import ./recipe { Count, Recipe }
-import ./schedule { Routine, Task }
+import ./schedule { ColdRest, Routine, Task }
 import ./starter { Starter }
 import ./thermometer { Scale }
 
@@ -14,8 +15,15 @@ pub data Request {
   kitchen: Kitchen,
   scale: Scale,
   diary: Diary,
-  start: Minute,  // Nothing is done before this.
+  start: Minute,  // Nothing is planned before this.
   ready: Period,  // The bread becomes cool enough to cut in this period, or just as it ends.
+  done: Done = done.nothing,
+  has_risen: Bool = false,  // The dough is mixed, and has risen enough to shape at `start`.
+}
+
+pub fn Request.routine(self, cold_rest: ColdRest) -> Routine {
+  drops_folds = @done.is_past_folding() or @has_risen
+  Routine { cold_rest, oven_loads: @oven_loads, done: @done, drops_folds }
 }
 
 // Whether a task could start then, leaving aside the dough and the other tasks.

@@ -1,6 +1,8 @@
 // What several modules' tests start from.
 import ./clock { Minute, day }
+import ./done { Deed, Done }
 import ./forecast { Method }
+import ./recipe { Jarful }
 import ./request { Request }
 import ./request_file
 import ./schedule { Task, Times, Windows }
@@ -20,6 +22,15 @@ pub fn example_with(changes: [(Str, Str)]) -> Request {
 pub fn at(text: Str) -> Minute {
   (clock.read_day(text[..3]) else panic("no day")) * day
     + (clock.read_time(text[4..]) else panic("no time"))
+}
+
+pub const usual_feed = Deed.feed(Jarful { seed: 40, flour: 80, water: 80 })
+
+// Takes the deeds in order, each with a time such as "Sat 09:00".
+pub fn having_done(deeds: [(Str, Deed)]) -> Done {
+  var so_far = done.nothing
+  for (time, deed) in deeds { so_far = so_far.then(deed, at(time)) }
+  so_far
 }
 
 // The way that most books make bread, at times that suit the example.

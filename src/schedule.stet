@@ -1,6 +1,7 @@
 // The hands-on tasks of a bake, and the windows in which to start them.
 import ./clock { Minute, Minutes }
 import ./diary { Diary }
+import ./done { Done }
 import ./recipe { Count }
 
 // `wait` is the least time from the end of a task to the start of the next. After the bake, it's
@@ -21,13 +22,54 @@ pub type ColdRest = skip | shaped | bulk
 pub const preheat_minutes = 45
 pub const minutes_per_load = 45
 
-pub data Routine { cold_rest: ColdRest, oven_loads: Count }
+pub data Routine {
+  cold_rest: ColdRest,
+  oven_loads: Count,
+  done: Done = done.nothing,
+  drops_folds: Bool = false,  // It's too late for those that aren't done.
+}
+
+// Whether the task is part of this bake, done or not.
+pub fn Routine.has(self, task: Task) -> Bool {
+  match task {
+    :first_fold | :second_fold => @done.has(task) or not @drops_folds
+    :chill => @cold_rest is not :skip
+    :feed | :mix | :shape | :bake => true
+  }
+}
+
+pub fn Routine.is_left(self, task: Task) -> Bool { @has(task) and not @done.has(task) }
 
 pub fn Routine.tasks(self) -> List<Task> {
-  match @cold_rest {
-    :skip => [:feed, :mix, :first_fold, :second_fold, :shape, :bake]
-    :shaped => [:feed, :mix, :first_fold, :second_fold, :shape, :chill, :bake]
-    :bulk => [:feed, :mix, :first_fold, :second_fold, :chill, :shape, :bake]
+  order: [Task; 7] = if @cold_rest is :bulk {
+    [:feed, :mix, :first_fold, :second_fold, :chill, :shape, :bake]
+  } else {
+    [:feed, :mix, :first_fold, :second_fold, :shape, :chill, :bake]
+  }
+
+  order.filter(task => @has(task))
+}
+
+pub fn Routine.tasks_left(self) -> List<Task> { @tasks().filter(task => not @done.has(task)) }
+
+// The one that comes just before it in `tasks`.
+pub fn Routine.before(self, task: Task) -> Task? {
+  last_fold: Task = if @has(:second_fold) {
+    :second_fold
+  } else if @has(:first_fold) {
+    :first_fold
+  } else {
+    :mix
+  }
+
+  match (task, @cold_rest) {
+    (:feed, _) => none
+    (:mix, _) => :feed
+    (:first_fold, _) => :mix
+    (:second_fold, _) => :first_fold
+    (:shape, :skip | :shaped) | (:chill, :bulk) => last_fold
+    (:shape, :bulk) | (:bake, :shaped) => :chill
+    (:chill | :bake, _) => :shape
   }
 }
 
@@ -44,7 +86,7 @@ pub fn Routine.minutes(self, task: Task) -> Minutes {
 // The least time from the start of a task to the start of the next.
 pub fn Routine.gap(self, task: Task) -> Minutes { @minutes(task) + task.wait }
 
-// When each task starts. With no cold rest, `chill` is ignored.
+// When each task starts. A task that isn't part of the bake is ignored.
 pub data Times {
   feed: Minute,
   mix: Minute,
@@ -75,16 +117,36 @@ pub spec fn Times.differ_only_in(self, task: Task, other: Times) -> Bool {
   Task.all.all(each => each == task or @at(each) == other.at(each))
 }
 
-pub spec fn Times.avoid(self, diary: Diary, routine: Routine) -> Bool {
-  every task in routine.tasks() { diary.spares(@at(task), routine.minutes(task)) }
+// Moves each task that's done to when it was.
+pub fn Times.with_done(self, done: Done) -> Times {
+  Times {
+    feed: done.at(:feed) else @feed,
+    mix: done.at(:mix) else @mix,
+    first_fold: done.at(:first_fold) else @first_fold,
+    second_fold: done.at(:second_fold) else @second_fold,
+    shape: done.at(:shape) else @shape,
+    chill: done.at(:chill) else @chill,
+    bake: @bake,
+  }
 }
 
-// Each task is finished, and has had its wait, before the next one starts.
+pub fn Times.keep(self, done: Done) -> Bool {
+  Task.all.all(task => if done.at(task) is some(at) { @at(task) == at } else { true })
+}
+
+pub spec fn Times.avoid(self, diary: Diary, routine: Routine) -> Bool {
+  Task.all.all(task => not routine.is_left(task) or diary.spares(@at(task), routine.minutes(task)))
+}
+
+// No task that's left starts until the one before it is finished, and has had its wait.
 pub spec fn Times.are_in_order(self, routine: Routine) -> Bool {
-  tasks = routine.tasks()
-  every i in 1..tasks.size {
-    @at(tasks[i - 1]) + routine.gap(tasks[i - 1]) <= @at(tasks[i])
-  }
+  Task.all.all(task => {
+    if routine.is_left(task) and routine.before(task) is some(before) {
+      @at(before) + routine.gap(before) <= @at(task)
+    } else {
+      true
+    }
+  })
 }
 
 // The baker may start each task at any time in its window, whenever they started the others.
@@ -113,8 +175,9 @@ pub fn Windows.avoid(self, diary: Diary, routine: Routine) -> Bool {
 
   claim if @is_exact() and @earliest.avoid(diary, routine) { result }
 
-  routine.tasks().all(task => {
-    diary.is_free(@earliest.at(task), @latest.at(task) + routine.minutes(task))
+  Task.all.all(task => {
+    not routine.is_left(task)
+      or diary.is_free(@earliest.at(task), @latest.at(task) + routine.minutes(task))
   })
 }
 
@@ -124,10 +187,13 @@ pub fn Windows.are_in_order(self, routine: Routine) -> Bool {
   }
 
   claim if @is_exact() and @earliest.are_in_order(routine) { result }
-  claim if result { @latest.feed <= @earliest.mix }
+  claim if result and routine.is_left(:mix) { @latest.feed <= @earliest.mix }
 
-  tasks = routine.tasks()
-  every i in 1..tasks.size {
-    @latest.at(tasks[i - 1]) + routine.gap(tasks[i - 1]) <= @earliest.at(tasks[i])
-  }
+  Task.all.all(task => {
+    if routine.is_left(task) and routine.before(task) is some(before) {
+      @latest.at(before) + routine.gap(before) <= @earliest.at(task)
+    } else {
+      true
+    }
+  })
 }
