@@ -20,10 +20,17 @@ pub type Done {
   claim @has(:feed) == (@jarful is not none) and @has(:mix) == (@water is not none)
   claim @needs(:mix, :feed) and @needs(:first_fold, :mix) and @needs(:second_fold, :first_fold)
   claim @needs(:shape, :mix) and @needs(:chill, :mix)
+  claim [Task.first_fold, :second_fold].all(
+    fold => @precedes(fold, :shape) and @precedes(fold, :chill)
+  )
 
 // If the task is done, the other was done before it.
 spec fn Done.needs(self, task: Task, other: Task) -> Bool {
-  if @at(task) is some(later) { @at(other) is some(earlier) and earlier < later }
+  if @has(task) { @has(other) and @precedes(other, task) }
+}
+
+spec fn Done.precedes(self, task: Task, other: Task) -> Bool {
+  if @at(task) is some(earlier) and @at(other) is some(later) { earlier < later }
 }
 
 pub const nothing = Done {}
@@ -76,6 +83,10 @@ pub fn Done.allows(self, cold_rest: ColdRest) -> Bool {
     (none, none) => true
     (some(_), none) => cold_rest is not :bulk
     (none, some(_)) => cold_rest is :bulk
-    (some(shape), some(chill)) => cold_rest == if shape < chill { :shaped } else { :bulk }
+    (some(shape), some(chill)) => match cold_rest {
+      :skip => false
+      :shaped => shape < chill
+      :bulk => chill < shape
+    }
   }
 }

@@ -1,16 +1,21 @@
 // Follows one batch from the starter's feeding to the oven.
 import ./clock { Minute }
+import ./done { Done }
 import ./dough { Dough, Fraction, Lump, Temperature, blend, furthest, part, percent, whole }
 import ./kitchen { Kitchen, step_of }
-import ./recipe { Dilution, Share, Weights }
+import ./recipe { Build, Weights }
 import ./request { Request }
 import ./schedule { ColdRest, Routine, Times, Windows, minutes_per_load, preheat_minutes }
 import ./starter
 
 part proofs/forecast
 
-// What the planner is free to choose, apart from the times.
-pub data Method { share: Share, dilution: Dilution, water: Temperature, cold_rest: ColdRest }
+// How the bread is made, apart from the times. There's no build once the starter has been fed.
+pub data Method { build: Build?, water: Temperature, cold_rest: ColdRest }
+
+pub fn Method.agrees_with(self, done: Done) -> Bool {
+  done.allows(@cold_rest) and (done.water is none or done.water == @water)
+}
 
 pub type Batch {
   pub readonly method: Method,
@@ -32,8 +37,14 @@ fn heat_capacity(flour: Int, water: Int) -> Int { 3 * flour + 7 * water }
 pub spec fn Batch.is_for(self, request: Request) -> Bool {
   recipe = request.recipe
   @weights.adds_up_to(recipe)
-    and @weights.starter_grams() == recipe.flour * @method.share / 100
+    and match request.done.jarful {
+      some(jarful) => @method.build is none and @weights.hold(jarful)
+      none => @method.build is some(build)
+        and @weights.starter_grams() == recipe.flour * build.share / 100
+    }
+    and @method.agrees_with(request.done)
     and @kitchen == request.kitchen
+    and @routine == request.routine(@method.cold_rest)
     and @routine.oven_loads == request.oven_loads
     and @routine.cold_rest == @method.cold_rest
     and @jar == Lump(request.starter.vigor, @weights.starter_grams())
@@ -42,14 +53,15 @@ pub spec fn Batch.is_for(self, request: Request) -> Bool {
     and @loaf == Lump(@bulk.vigor, (recipe.flour + recipe.water + recipe.salt) / recipe.loaves)
 }
 
-// Returns none if the recipe can't be weighed out that way.
+// Returns none if the recipe can't be weighed out that way, or what's done rules the method out.
 pub fn Batch.of(request: Request, method: Method) -> Batch? {
   claim if result is some(batch) { batch.method == method and batch.is_for(request) }
   claim result?.weights
-    == request.recipe.weigh(method.share, method.dilution, request.starter.feeding)
+    == if method.agrees_with(request.done) { request.weigh(method.build) } else { none }
 
+  if not method.agrees_with(request.done) { return none }
   recipe = request.recipe
-  weights = try recipe.weigh(method.share, method.dilution, request.starter.feeding)
+  weights = try request.weigh(method.build)
   starter_flour = recipe.flour - weights.mix.flour
   starter_water = recipe.water - weights.mix.water
 
@@ -58,7 +70,7 @@ pub fn Batch.of(request: Request, method: Method) -> Batch? {
   Batch {
     method,
     weights,
-    routine: Routine { cold_rest: method.cold_rest, oven_loads: request.oven_loads },
+    routine: request.routine(method.cold_rest),
     kitchen: request.kitchen,
     jar: Lump(request.starter.vigor, weights.starter_grams()),
     bulk: Lump(salted_vigor, recipe.dough_grams()),
@@ -210,9 +222,10 @@ pub fn is_ready_to_bake(loaf: Dough, at_shaping: Dough) -> Bool {
   loaf.proof >= 65 * percent and loaf.gas - at_shaping.shaped().gas >= 20 * percent
 }
 
-pub fn Forecast.is_good(self) -> Bool {
-  starter.is_ripe(@starter)
-    and is_ready_to_shape(@at_shaping)
+// It's too late to mind a mix or a shaping that came at a bad time.
+pub fn Forecast.is_good(self, done: Done = done.nothing) -> Bool {
+  (done.has(:mix) or starter.is_ripe(@starter))
+    and (done.has(:shape) or is_ready_to_shape(@at_shaping))
     and is_ready_to_bake(@first_load, @at_shaping)
     and not @last_load.is_overproofed()
 }

@@ -24,7 +24,7 @@ test "the mix's temperature is weighted by the heat that each part holds" {
 
 test "less starter, cooler water, more salt, a colder fridge and smaller loaves each slow it" {
   usual = batch(classic).proof()
-  expect batch(Method { ..classic, share: 10 }).proof() < usual
+  expect batch(Method { ..classic, build: Build { share: 10, dilution: 21 } }).proof() < usual
   expect batch(Method { ..classic, water: 18 * degree }).proof() < usual
   expect batch(classic, [("salt 20g", "salt 25g")]).proof() < usual
   expect batch(classic, [("fridge 4C", "fridge 2C")]).proof() < usual
@@ -64,7 +64,7 @@ test "no choice of times passes the worst case" (
   widths: [u8; 7],
   lateness: Lateness,
 ) {
-  tried = batch(Method { ..classic, share: 10, cold_rest, water })
+  tried = batch(Method { ..classic, build: Build { share: 10, dilution: 21 }, cold_rest, water })
   chill = if cold_rest == :bulk { at("Sat 12:00") } else { classic_times.chill }
   var windows = Windows.exactly(Times { ..classic_times, chill })
   for task in Task.all { windows.latest.at(task) += widths[Int(task)] }

@@ -27,7 +27,8 @@ pub fn of_window(task: Task, width: Minutes) -> Int {
 pub fn of_folds(times: Times) -> Int { miss(times.second_fold - times.mix, 140, 180) }
 
 pub fn of_method(method: Method) -> Int {
-  miss(method.share, 20, 20) + miss(method.water, 26 * degree, 18 * degree)
+  for_share = if method.build is some(build) { miss(build.share, 20, 20) } else { 0 }
+  for_share + miss(method.water, 26 * degree, 18 * degree)
 }
 
 pub fn of_starter(jar: Dough) -> Int { miss(jar.proof, 135 * percent, 80 * percent) }

@@ -16,11 +16,21 @@ pub type Plan {
   claim can_measure_water(@request, @batch.method)
   // No window is empty, so the claims below are about something.
   claim @windows.allow(@windows.earliest)
+  // What's done stays where it was, and everything else is still to come.
+  claim every times: Times {
+    if @windows.allow(times) {
+      every task: Task {
+        match @request.done.at(task) {
+          some(at) => times.at(task) == at and @batch.routine.has(task)
+          none => not @batch.routine.has(task) or @request.start <= times.at(task)
+        }
+      }
+    }
+  }
   claim every times: Times {
     if @windows.allow(times) {
       times.avoid(@request.diary, @batch.routine)
         and times.are_in_order(@batch.routine)
-        and @request.start <= times.feed
         and @request.ready.from <= times.bake + @batch.routine.gap(:bake) <= @request.ready.to
     }
   }
@@ -30,7 +40,9 @@ pub type Plan {
     }
   }
   claim every times: Times {
-    if @windows.allow(times) { starter.is_ripe(@batch.starter_at(times, times.mix)) }
+    if @windows.allow(times) and not @request.done.has(:mix) {
+      starter.is_ripe(@batch.starter_at(times, times.mix))
+    }
   }
   // Overproofing again, for each load that the baker's own oven needs, in case `last_load` is
   // wrong.
@@ -44,30 +56,47 @@ pub type Plan {
   // The diary again, in case a routine leaves a task out or cuts one short.
   claim every times: Times {
     if @windows.allow(times) {
-      @request.diary.spares(times.feed, 10)
-        and @request.diary.spares(times.mix, 20)
-        and @request.diary.spares(times.first_fold, 5)
-        and @request.diary.spares(times.second_fold, 5)
-        and @request.diary.spares(times.shape, 20)
-        and (@batch.method.cold_rest is :skip or @request.diary.spares(times.chill, 5))
-        and @request.diary.spares(times.bake, 45 + 45 * @request.oven_loads)
+      (diary, did) = (@request.diary, @request.done)
+      no_more_folds = did.has(:shape) or did.has(:chill) or @request.has_risen
+      (did.has(:feed) or diary.spares(times.feed, 10))
+        and (did.has(:mix) or diary.spares(times.mix, 20))
+        and (did.has(:first_fold) or no_more_folds or diary.spares(times.first_fold, 5))
+        and (did.has(:second_fold) or no_more_folds or diary.spares(times.second_fold, 5))
+        and (did.has(:shape) or diary.spares(times.shape, 20))
+        and (did.has(:chill) or @batch.method.cold_rest is :skip or diary.spares(times.chill, 5))
+        and diary.spares(times.bake, 45 + 45 * @request.oven_loads)
     }
   }
   // The order again, as a baker would put it, in case a routine lists its tasks wrongly.
   claim every times: Times {
     if @windows.allow(times) {
-      times.feed < times.mix < times.first_fold < times.second_fold < times.shape < times.bake
+      did = @request.done
+      folds = not (did.has(:shape) or did.has(:chill) or @request.has_risen)
+      (has_first, has_second) = (folds or did.has(:first_fold), folds or did.has(:second_fold))
+      folded = if has_second {
+        times.second_fold
+      } else if has_first {
+        times.first_fold
+      } else {
+        times.mix
+      }
+
+      times.feed < times.mix
+        and (not has_first or times.mix < times.first_fold)
+        and (not has_second or times.first_fold < times.second_fold)
+        and folded < times.shape < times.bake
         and match @batch.routine.cold_rest {
           :skip => true
           :shaped => times.shape < times.chill < times.bake
-          :bulk => times.second_fold < times.chill < times.shape
+          :bulk => folded < times.chill < times.shape
         }
     }
   }
 
-// The baker is told whole degrees, and a fraction of one more can overproof a loaf.
+// The baker is told whole degrees, and a fraction of one more can overproof a loaf. Water that's
+// already in the dough is as warm as they say it was.
 pub fn can_measure_water(request: Request, method: Method) -> Bool {
-  request.scale.as_shown(method.water) == method.water
+  request.done.has(:mix) or request.scale.as_shown(method.water) == method.water
 }
 
 // These exact times keep every rule, so `Plan.of` has no reason to refuse them.
@@ -75,9 +104,10 @@ pub spec fn is_sound(request: Request, batch: Batch, times: Times) -> Bool {
   can_measure_water(request, batch.method)
     and times.avoid(request.diary, batch.routine)
     and times.are_in_order(batch.routine)
-    and request.start <= times.feed
+    and times.keep(request.done)
+    and times.are_from(request.start, batch.routine)
     and request.ready.from <= times.bake + batch.routine.gap(:bake) <= request.ready.to
-    and batch.is_ripe_at_mix(times)
+    and (request.done.has(:mix) or batch.is_ripe_at_mix(times))
     and not batch.loaf_by(times, step_of(batch.last_load(times))).is_overproofed()
 }
 
@@ -97,12 +127,14 @@ pub fn Plan.of(request: Request, method: Method, windows: Windows) -> Plan? {
   until_cool = batch.routine.gap(:bake)
   is_safe = Task.all.all(task => windows.width(task) >= 0)
     and can_measure_water(request, method)
-    and request.start <= windows.earliest.feed
+    and windows.earliest.keep(request.done)
+    and windows.latest.keep(request.done)
+    and windows.earliest.are_from(request.start, batch.routine)
     and request.ready.from <= windows.earliest.bake + until_cool
     and windows.latest.bake + until_cool <= request.ready.to
     and windows.are_in_order(batch.routine)
     and windows.avoid(request.diary, batch.routine)
-    and batch.has_ripe_starter(windows)
+    and (request.done.has(:mix) or batch.has_ripe_starter(windows))
     and not batch.worst_case(windows).is_overproofed()
   if not is_safe { return none }
 

@@ -1,4 +1,4 @@
-import ./samples { at, classic, classic_times, example_with }
+import ./samples { at, classic, classic_times, example_with, having_done, usual_feed }
 
 const exact = Windows.exactly(classic_times)
 
@@ -46,4 +46,37 @@ test "a window is refused if only its far end overproofs" {
     windows = Windows { ..exact, latest: Times { ..classic_times, chill: at(end) } }
     expect is_accepted(windows, no_dinner) == is_safe
   }
+}
+
+// Fed while asleep, mixed too soon with water at an odd temperature, and shaped while out.
+fn careless(start: Str = "Sat 18:00") -> Request {
+  done =
+    having_done([("Sat 04:00", usual_feed), ("Sat 07:03", :mix(24_500)), ("Sat 12:01", :shape)])
+  Request { ..example_with([("Fri 18:00", start)]), done }
+}
+
+const as_mixed = Method { build: none, water: 24_500, cold_rest: :shaped }
+const the_rest = classic_times.with_done(careless().done)
+
+test "what's done needn't have kept the rules" {
+  plan = Plan.of(careless(), as_mixed, Windows.exactly(the_rest)) else panic("what's left is safe")
+  expect not starter.is_ripe(plan.batch.forecast(the_rest).starter)
+  expect plan.batch.weights.starter_grams() == 200
+}
+
+test "a plan that moves or changes what's done is refused" {
+  moved = Times { ..the_rest, shape: the_rest.shape + 1 }
+  windows = each(Windows.exactly(moved), Windows { earliest: the_rest, latest: moved })
+  expect Plan.of(careless(), as_mixed, windows) is none
+
+  method = each(
+    Method { ..as_mixed, water: 24_000 },
+    Method { ..as_mixed, build: classic.build },
+    Method { ..as_mixed, cold_rest: :bulk },
+  )
+  expect Batch.of(careless(), method) is none
+}
+
+test "what's left can't come before `start`" {
+  expect Plan.of(careless("Sat 18:01"), as_mixed, Windows.exactly(the_rest)) is none
 }

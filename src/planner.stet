@@ -54,5 +54,5 @@ fn penalty_of(plan: Plan) -> Int {
   penalty.of_method(plan.batch.method)
     + penalty.of_forecast(plan.batch.forecast(middle))
     + penalty.of_folds(middle)
-    + plan.batch.routine.tasks().sum(task => penalty.of_window(task, plan.windows.width(task)))
+    + plan.batch.routine.tasks_left().sum(task => penalty.of_window(task, plan.windows.width(task)))
 }

@@ -53,6 +53,9 @@ pub type Share = Int where 1 <= it <= 100
 // How many times its seed's weight a fed starter has. A 1:2:2 feeding makes that 5.
 pub type Dilution = Int where 2 <= it <= 100
 
+// A starter that's still to be fed.
+pub data Build { share: Share, dilution: Dilution }
+
 // Returns none if some part would come to less than a gram.
 pub fn Recipe.weigh(self, share: Share, dilution: Dilution, usual: Feeding) -> Weights? {
   claim if result is some(weights) {

@@ -3,7 +3,7 @@ import ./clock { Minute, Period }
 import ./diary { Diary }
 import ./done { Done }
 import ./kitchen { Kitchen }
-import ./recipe { Count, Recipe }
+import ./recipe { Build, Count, Recipe, Weights }
 import ./schedule { ColdRest, Routine, Task }
 import ./starter { Starter }
 import ./thermometer { Scale }
@@ -24,6 +24,15 @@ pub data Request {
 pub fn Request.routine(self, cold_rest: ColdRest) -> Routine {
   drops_folds = @done.is_past_folding() or @has_risen
   Routine { cold_rest, oven_loads: @oven_loads, done: @done, drops_folds }
+}
+
+// There has to be a build or a feeding that's done, and not both.
+pub fn Request.weigh(self, build: Build?) -> Weights? {
+  match (build, @done.jarful) {
+    (some(chosen), none) => @recipe.weigh(chosen.share, chosen.dilution, @starter.feeding)
+    (none, some(jarful)) => @recipe.weigh_around(jarful, @starter.feeding) catch _ { return none }
+    else => none
+  }
 }
 
 // Whether a task could start then, leaving aside the dough and the other tasks.

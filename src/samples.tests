@@ -2,7 +2,7 @@
 import ./clock { Minute, day }
 import ./done { Deed, Done }
 import ./forecast { Method }
-import ./recipe { Jarful }
+import ./recipe { Build, Jarful }
 import ./request { Request }
 import ./request_file
 import ./schedule { Task, Times, Windows }
@@ -34,7 +34,11 @@ pub fn having_done(deeds: [(Str, Deed)]) -> Done {
 }
 
 // The way that most books make bread, at times that suit the example.
-pub const classic = Method { share: 20, dilution: 21, water: 30_000, cold_rest: :shaped }
+pub const classic = Method {
+  build: Build { share: 20, dilution: 21 },
+  water: 30_000,
+  cold_rest: :shaped,
+}
 
 pub const classic_times = Times {
   feed: at("Fri 19:00"),

@@ -134,6 +134,11 @@ pub fn Times.keep(self, done: Done) -> Bool {
   Task.all.all(task => if done.at(task) is some(at) { @at(task) == at } else { true })
 }
 
+// Nothing that's left comes before `start`.
+pub fn Times.are_from(self, start: Minute, routine: Routine) -> Bool {
+  Task.all.all(task => not routine.is_left(task) or start <= @at(task))
+}
+
 pub spec fn Times.avoid(self, diary: Diary, routine: Routine) -> Bool {
   Task.all.all(task => not routine.is_left(task) or diary.spares(@at(task), routine.minutes(task)))
 }

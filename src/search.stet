@@ -8,7 +8,7 @@ import ./kitchen { step_of }
 import ./openings { Openings }
 import ./penalty
 import ./plan
-import ./recipe { Dilution, Share }
+import ./recipe { Build, Dilution, Share }
 import ./request { Request }
 import ./schedule { ColdRest, Routine, Task, Times }
 import ./starter
@@ -63,7 +63,7 @@ pub fn search(request: Request, cold_rest: ColdRest) -> Findings {
 fn search_within(request: Request, cold_rest: ColdRest, patience: Minutes) -> Findings {
   claim every draft in result.drafts { draft.is_sound(request) }
 
-  routine = Routine { cold_rest, oven_loads: request.oven_loads }
+  routine = request.routine(cold_rest)
   openings = Openings(request, routine)
   if openings.next(:bake, openings.start) is none {
     return Findings { drafts: [], obstacle: :no_time_to_bake }
@@ -169,7 +169,12 @@ fn Attempt.best_feeding(self, share: Share, edit outcome: Outcome) -> Fed? {
   for dilution in dilutions {
     invariant every fed in ripe { @can_feed(fed) }
 
-    method = Method { share, dilution, water: waters[0], cold_rest: @routine.cold_rest }
+    method = Method {
+      build: Build { share, dilution },
+      water: waters[0],
+      cold_rest: @routine.cold_rest,
+    }
+
     batch = Batch.of(@request, method) else continue
     outcome.reach(:no_ripe_starter)
     for age in @routine.gap(:feed)..=@patience by step_minutes {

@@ -20,8 +20,8 @@ test "dough left through a warm day out gets little starter, and one mixed after
     ("22C at 16", "25C at 16"),
   ])
   drafts = search(request, :shaped).drafts
-  expect drafts.first_where(draft => draft.times.mix == at("Sat 07:00"))?.method.share == 5
-  expect drafts.first_where(draft => draft.times.mix == at("Sat 19:00"))?.method.share == 40
+  expect drafts.first_where(draft => draft.times.mix == at("Sat 07:00"))?.method.build?.share == 5
+  expect drafts.first_where(draft => draft.times.mix == at("Sat 19:00"))?.method.build?.share == 40
 }
 
 test "with no draft, it says how far it got" {

@@ -6,6 +6,7 @@ import ./clock { Minute, hour }
 import ./dough { degree, percent }
 import ./forecast { Batch, Method }
 import ./plan { Plan }
+import ./recipe { Build }
 import ./schedule { ColdRest, Routine, Task, Times, Windows }
 import ./starter
 
@@ -39,7 +40,7 @@ fn first_timetable(
 ) -> (Batch, Windows)? {
   request = baker.request()
   for (share, dilution) in [(20, 5), (20, 21), (10, 5), (10, 21)] {
-    method = Method { share, dilution, water: 24 * degree, cold_rest }
+    method = Method { build: Build { share, dilution }, water: 24 * degree, cold_rest }
     batch = Batch.of(request, method) else continue
     for feed in baker.start.round_up(room)..request.ready.to by room {
       if not baker.is_free(feed, batch.routine.minutes(:feed) + room) { continue }
@@ -97,7 +98,7 @@ pub fn could_rise(baker: Baker, cold_rest: ColdRest) -> Bool {
   // A bulk dough could have its cold rest at any time, so give it none.
   if cold_rest == :bulk { times.chill = times.shape }
   for dilution in [3, 5, 11, 21] {
-    method = Method { share: 40, dilution, water: 36 * degree, cold_rest }
+    method = Method { build: Build { share: 40, dilution }, water: 36 * degree, cold_rest }
     batch = Batch.of(request, method) else continue
     for feed in baker.start.round_up(5)..last_mix by 5 {
       if not baker.is_free(feed, 10) { continue }

@@ -34,7 +34,14 @@ fn summary(plan: Plan) -> Text {
     :bulk => "{hours(times.shape - times.chill)} in the fridge before shaping"
   }
 
-  "{method.share}% starter, water at {plan.request.scale.show(method.water)}, {cold_rest}"
+  "{share(plan)}% starter, water at {plan.request.scale.show(method.water)}, {cold_rest}"
+}
+
+// The share that was chosen, or else the nearest whole percent, with halves rounded up.
+fn share(plan: Plan) -> Int {
+  flour = plan.request.recipe.flour
+  plan.batch.method.build?.share
+    else ((200 * plan.batch.weights.starter_grams() + flour) / (2 * flour))
 }
 
 fn hours(minutes: Int) -> Text { "{(minutes + hour / 2) / hour} h" }

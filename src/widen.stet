@@ -22,7 +22,7 @@ pub fn widen(take plan: Plan) -> Plan {
     var has_grown = true
     while has_grown {
       has_grown = false
-      for task in plan.batch.routine.tasks() {
+      for task in plan.batch.routine.tasks_left() {
         for side in Side.all {
           plan = stretched(plan, task, side, round) else continue
           has_grown = true
@@ -47,7 +47,8 @@ fn stretched(plan: Plan, task: Task, side: Side, round: Round) -> Plan? {
 
   if windows.width(task) > (round.max_width else ample_width(task)) { return none }
   wider = try Plan.of(plan.request, plan.batch.method, windows)
-  if extremes(wider).all(times => wider.batch.forecast(times).is_good()) { wider } else { none }
+  is_good = extremes(wider).all(times => wider.batch.forecast(times).is_good(plan.request.done))
+  if is_good { wider } else { none }
 }
 
 // Every combination of the riskiest times for the tasks that affect the forecast.
