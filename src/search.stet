@@ -1,5 +1,6 @@
 // Tries starter shares, feedings, water temperatures and times, and drafts the ones that make good
-// bread. A draft has exact times, and is only a proposal until plan.stet accepts it.
+// bread. A draft has exact times, and is only a proposal until plan.stet accepts it. A task that's
+// done has just one choice, which is how it was done.
 import parallel
 import ./clock { Minute, Minutes, hour, week }
 import ./dough { Dough, Temperature, percent, step_minutes }
@@ -51,7 +52,7 @@ pub fn search(request: Request, cold_rest: ColdRest) -> Findings {
   claim every draft in result.drafts { draft.is_sound(request) }
 
   usual = search_within(request, cold_rest, usual_patience)
-  available = request.ready.to - request.start
+  available = request.ready.to - (request.done.at(:feed) else request.start)
   if usual.drafts.is_empty() and available > usual_patience {
     search_within(request, cold_rest, available)
   } else {
@@ -69,15 +70,8 @@ fn search_within(request: Request, cold_rest: ColdRest, patience: Minutes) -> Fi
     return Findings { drafts: [], obstacle: :no_time_to_bake }
   }
 
-  var mixes = List<Minute>()
-  for at in openings.start..request.ready.to by step_minutes {
-    invariant every mix in mixes { request.permits(routine, :mix, mix) }
-
-    if is_worth_trying(openings, :mix, at) { mixes.push(at) }
-  }
-
   last_chances = openings.last_chances()
-  outcomes = parallel.map(mixes, mix => {
+  outcomes = parallel.map(mix_choices(openings), mix => {
     folds = fold_choices(openings, routine, mix)
     Attempt { request, openings, routine, patience, last_chances, mix, folds }.run()
   })
@@ -92,7 +86,22 @@ fn is_worth_trying(openings: Openings, task: Task, at: Minute) -> Bool {
   openings.is_at_edge(task, at) or (at % 30 == 0 and openings.fit(task, at))
 }
 
-data Folds { first: Minute, second: Minute }
+fn mix_choices(openings: Openings) -> List<Minute> {
+  claim every mix in result { can_be_at(openings.request, openings.routine, :mix, mix) }
+
+  if openings.routine.done.at(:mix) is some(mixed) { return [mixed] }
+  var mixes = List<Minute>()
+  for at in openings.start..openings.request.ready.to by step_minutes {
+    invariant every mix in mixes { openings.request.permits(openings.routine, :mix, mix) }
+
+    if is_worth_trying(openings, :mix, at) { mixes.push(at) }
+  }
+
+  mixes
+}
+
+// The dough can be shaped or chilled from `rested` on.
+data Folds { first: Minute, second: Minute, rested: Minute }
 
 // Ways to space the folds, from the soonest to the most relaxed.
 fn fold_choices(openings: Openings, routine: Routine, mix: Minute) -> List<Folds> {
@@ -100,10 +109,18 @@ fn fold_choices(openings: Openings, routine: Routine, mix: Minute) -> List<Folds
   claim every folds in result { folds.can_follow(mix, openings.request, routine) }
 
   [(0, 0), (15, 10), (30, 20), (45, 30)].filter_map(((first_slack, second_slack)) => {
-    first = try openings.next(:first_fold, mix + routine.gap(:mix) + first_slack)
-    second = try openings.next(:second_fold, first + routine.gap(:first_fold) + second_slack)
-    some(Folds { first, second })
+    (first, next_from) = try place_fold(openings, :first_fold, mix + routine.gap(:mix), first_slack)
+    (second, rested) = try place_fold(openings, :second_fold, next_from, second_slack)
+    some(Folds { first, second, rested })
   })
+}
+
+// Returns the fold's time, and the soonest for the next task. A dropped one is parked.
+fn place_fold(openings: Openings, fold: Task, from: Minute, slack: Minutes) -> (Minute, Minute)? {
+  routine = openings.routine
+  if not routine.has(fold) { return (openings.request.ready.to, from) }
+  at = routine.done.at(fold) else try openings.next(fold, (from + slack).round_up(step_minutes))
+  (at, at + routine.gap(fold))
 }
 
 // The search from one mixing time.
@@ -117,7 +134,8 @@ type Attempt {
   folds: List<Folds>,
 }
   claim @openings.request == @request and @openings.routine == @routine
-  claim @routine.oven_loads == @request.oven_loads and @request.permits(@routine, :mix, @mix)
+  claim @routine == @request.routine(@routine.cold_rest)
+  claim can_be_at(@request, @routine, :mix, @mix)
   claim every task: Task {
     @last_chances.at(task) <= @request.ready.to - @routine.gap(:bake)
   }
@@ -136,20 +154,19 @@ fn Attempt.run(self) -> Outcome {
   claim result.is_sound(@request)
 
   var outcome = Outcome {}
-  for share in shares {
+  for fed in @feedings(edit outcome) {
     invariant outcome.is_sound(@request)
 
-    fed = @best_feeding(share, edit outcome) else continue
     outcome.reach(:no_time_to_rise)
     soonest = @folds.first() else continue
-    for water in waters {
-      batch = Batch.of(@request, Method { ..fed.method, water: @request.scale.as_shown(water) })
+    for water in @water_choices() {
+      batch = Batch.of(@request, Method { ..fed.method, water })
         else panic("the water's temperature doesn't change the weights")
       mixed = Progress {
         times: fed.times,
         now: @mix,
         dough: batch.dough_at(fed.times, @mix),
-        next_task_from: soonest.second + @routine.gap(:second_fold),
+        next_task_from: soonest.rested,
       }
 
       @finish(batch, fed.jar, mixed, edit outcome)
@@ -159,7 +176,29 @@ fn Attempt.run(self) -> Outcome {
   outcome
 }
 
+fn Attempt.water_choices(self) -> List<Temperature> {
+  if @request.done.water is some(water) { return [water] }
+  waters.map(water => @request.scale.as_shown(water))
+}
+
 data Fed { method: Method, times: Times, jar: Dough }
+
+fn Attempt.feedings(self, edit outcome: Outcome) -> List<Fed> {
+  claim every fed in result { @can_feed(fed) }
+
+  done = @request.done
+  if not done.has(:feed) {
+    return shares.filter_map(share => @best_feeding(share, edit outcome))
+  }
+
+  method = Method { build: none, water: done.water else waters[0], cold_rest: @routine.cold_rest }
+  batch = Batch.of(@request, method) else return []
+  outcome.reach(:no_ripe_starter)
+  times = Times { ..Times.all_at(@request.ready.to), mix: @mix }.with_done(done)
+  jar = batch.starter_at(times, @mix)
+  can_mix = done.has(:mix) or (times.feed + @routine.gap(:feed) <= @mix and starter.is_ripe(jar))
+  if can_mix { [Fed { method, times, jar }] } else { [] }
+}
 
 // The feeding that has the starter nearest its peak at the mix, with room for a window.
 fn Attempt.best_feeding(self, share: Share, edit outcome: Outcome) -> Fed? {
@@ -197,7 +236,7 @@ fn Attempt.best_feeding(self, share: Share, edit outcome: Outcome) -> Fed? {
 fn Attempt.finish(self, batch: Batch, jar: Dough, mixed: Progress, edit outcome: Outcome) {
   proved require [Task.shape, :chill, :bake].all(task => @awaits(mixed, task, batch))
   proved require @is_about(batch) and @begins(mixed.times) and @can_fold_by(mixed.next_task_from)
-  proved require batch.is_ripe_at_mix(mixed.times) and outcome.is_sound(@request)
+  proved require @can_mix(batch, mixed.times) and outcome.is_sound(@request)
   claim outcome.is_sound(@request)
 
   so_far = penalty.of_method(batch.method) + penalty.of_starter(jar)
@@ -277,11 +316,16 @@ fn Attempt.chances(
   proved require @awaits(progress, task, batch)
   claim every chance in result { @advances(progress, task, batch, chance) }
 
+  if @routine.done.at(task) is some(at) {
+    then = batch.ferment(progress.dough, progress.times, progress.now, at)
+    return [Progress { ..progress, now: at, dough: then, next_task_from: at + @routine.gap(task) }]
+  }
+
   var chances = List<Progress>(), dough = progress.dough, now = progress.now
 
   // What the dough does after the task's last chance is no reason for a refusal.
   last = min(progress.now + @patience, @last_chances.at(task))
-  for at in progress.next_task_from..=last by step_minutes {
+  for at in progress.next_task_from.round_up(step_minutes)..=last by step_minutes {
     invariant batch.predicts(dough, progress.times, now)
     invariant now <= (if task is :bake { at + schedule.preheat_minutes } else { at })
     invariant every chance in chances { @advances(progress, task, batch, chance) }
@@ -331,8 +375,8 @@ fn Attempt.keep_if_best(
 fn Attempt.with_folds(self, times: Times) -> Times {
   claim @adds_folds(times, result)
 
-  in_time =
-    @folds.filter(each => each.second + @routine.gap(:second_fold) <= min(times.shape, times.chill))
+  if @routine.done.is_past_folding() { return times }
+  in_time = @folds.filter(each => each.rested <= min(times.shape, times.chill))
   choices = in_time.map(each => Times { ..times, first_fold: each.first, second_fold: each.second })
   choices.min_by(penalty.of_folds) else panic("room was left for the soonest folds")
 }
@@ -346,6 +390,12 @@ fn Attempt.crowding(self, times: Times) -> Int {
       (times.at(next) - times.at(task) - @routine.gap(task)) / 2
     } else {
       week
+    }
+
+    // A task that's done needs no window, so the next one has all of the slack.
+    if @routine.done.has(task) {
+      slack_before = 2 * slack_after
+      continue
     }
 
     leeway = @openings.leeway(task, times.at(task)) else panic("each task was put where it fits")

@@ -1,5 +1,6 @@
+import ./done { Deed }
 import ./plan { Plan }
-import ./samples { at, example_with }
+import ./samples { at, example_with, having_done, usual_feed }
 import ./schedule { Windows }
 
 test "every draft is a safe plan, and makes good bread" {
@@ -34,4 +35,32 @@ test "with no draft, it says how far it got" {
     ("fridge 4C", "fridge 20C\nbusy Sat 17:00-23:00", Obstacle.overproofs),
   )
   expect search(example_with([(before, after)]), :shaped) == Findings { drafts: [], obstacle }
+}
+
+// A Saturday's tasks at odd minutes, of which the first fold came too soon.
+const saturday: [(Str, Deed); 6] = [
+  ("Fri 22:58", usual_feed),
+  ("Sat 07:41", :mix(23_500)),
+  ("Sat 07:52", :fold),
+  ("Sat 09:03", :fold),
+  ("Sat 17:04", :shape),
+  ("Sat 17:11", :chill),
+]
+
+test "however much is done, every draft keeps it and is a safe plan" {
+  deeds = saturday[..each(1..=6)]
+  start = deeds[deeds.size - 1].0
+  request = Request { ..example_with([("Fri 18:00", start)]), done: having_done(deeds) }
+  drafts = search(request, :shaped).drafts
+  expect not drafts.is_empty()
+  for draft in drafts {
+    plan = Plan.of(request, draft.method, Windows.exactly(draft.times)) else panic("it's refused")
+    expect plan.batch.forecast(draft.times).is_good(request.done)
+    expect plan.batch.routine.tasks_left().all(task => draft.times.at(task) % 5 == 0)
+  }
+}
+
+test "there's no draft with a cold rest that's ruled out" {
+  request = Request { ..example_with([("Fri 18:00", "Sat 18:00")]), done: having_done(saturday) }
+  expect search(request, each(:skip, :bulk)).drafts.is_empty()
 }

@@ -1,11 +1,28 @@
 // Why every draft keeps the rules: what's known of a bake after each stage of the search.
 part of search
 
+// The task was done then, or it's dropped, or it could start then.
+spec fn can_be_at(request: Request, routine: Routine, task: Task, at: Minute) -> Bool {
+  match routine.done.at(task) {
+    some(began) => at == began
+    none => not routine.has(task) or request.permits(routine, task, at)
+  }
+}
+
 spec fn Folds.can_follow(self, mix: Minute, request: Request, routine: Routine) -> Bool {
-  mix + routine.gap(:mix) <= @first
-    and @first + routine.gap(:first_fold) <= @second
-    and request.permits(routine, :first_fold, @first)
-    and request.permits(routine, :second_fold, @second)
+  (after_mix, after_first) = (mix + routine.gap(:mix), @first + routine.gap(:first_fold))
+  (not routine.is_left(:first_fold) or after_mix <= @first)
+    and (not routine.is_left(:second_fold) or after_first <= @second)
+    and can_be_at(request, routine, :first_fold, @first)
+    and can_be_at(request, routine, :second_fold, @second)
+    and @rested
+      == if routine.has(:second_fold) {
+        @second + routine.gap(:second_fold)
+      } else if routine.has(:first_fold) {
+        after_first
+      } else {
+        after_mix
+      }
 }
 
 spec fn Outcome.is_sound(self, request: Request) -> Bool {
@@ -21,19 +38,21 @@ spec fn Attempt.advances(
   after: Progress,
 ) -> Bool {
   at = after.times.at(task)
-  before.next_task_from <= at <= @request.ready.to - @routine.gap(:bake)
-    and @request.permits(@routine, task, at)
+  (@routine.done.has(task)
+      or before.next_task_from <= at <= @request.ready.to - @routine.gap(:bake))
+    and can_be_at(@request, @routine, task, at)
     and after.times.differ_only_in(task, before.times)
     and after.now == (if task is :bake { at + schedule.preheat_minutes } else { at })
     and after.next_task_from == at + @routine.gap(task)
     and batch.predicts(after.dough, after.times, after.now)
 }
 
-// The task is still parked, and the dough is the one that the forecast gives.
+// The task is done or still parked, and the dough is the one that the forecast gives.
 spec fn Attempt.awaits(self, progress: Progress, task: Task, batch: Batch) -> Bool {
   task is :shape | :chill | :bake
-    and progress.times.at(task) == @request.ready.to
-    and progress.now <= progress.next_task_from
+    and @routine.has(task)
+    and progress.times.at(task) == (@routine.done.at(task) else @request.ready.to)
+    and progress.now <= (@routine.done.at(task) else progress.next_task_from)
     and batch.predicts(progress.dough, progress.times, progress.now)
 }
 
@@ -45,20 +64,28 @@ spec fn Attempt.is_about(self, batch: Batch) -> Bool {
 
 spec fn Attempt.can_feed(self, fed: Fed) -> Bool {
   fed.method.cold_rest == @routine.cold_rest
-    and fed.times == Times { ..Times.all_at(@request.ready.to), feed: fed.times.feed, mix: @mix }
+    and fed.times
+      == Times { ..Times.all_at(@request.ready.to), feed: fed.times.feed, mix: @mix }.with_done(
+        @request.done
+      )
     and @begins(fed.times)
     and Batch.of(@request, fed.method) is some(batch)
-    and batch.is_ripe_at_mix(fed.times)
+    and @can_mix(batch, fed.times)
+}
+
+spec fn Attempt.can_mix(self, batch: Batch, times: Times) -> Bool {
+  @request.done.has(:mix) or batch.is_ripe_at_mix(times)
 }
 
 spec fn Attempt.begins(self, times: Times) -> Bool {
   times.mix == @mix
-    and times.feed + @routine.gap(:feed) <= @mix
-    and @request.permits(@routine, :feed, times.feed)
+    and times.keep(@request.done)
+    and (@request.done.has(:mix) or times.feed + @routine.gap(:feed) <= @mix)
+    and can_be_at(@request, @routine, :feed, times.feed)
 }
 
 spec fn Attempt.can_fold_by(self, at: Minute) -> Bool {
-  @folds.size > 0 and @folds[0].second + @routine.gap(:second_fold) <= at
+  @request.done.is_past_folding() or (@folds.size > 0 and @folds[0].rested <= at)
 }
 
 // All that's left is to place the folds, and there's room for them.
@@ -67,25 +94,23 @@ spec fn Attempt.lacks_only_folds(self, batch: Batch, times: Times) -> Bool {
   chilled = times.chill + @routine.gap(:chill)
   @is_about(batch)
     and @begins(times)
-    and batch.is_ripe_at_mix(times)
+    and @can_mix(batch, times)
     and @can_fold_by(min(times.shape, times.chill))
-    and @request.permits(@routine, :shape, times.shape)
-    and @request.permits(@routine, :bake, times.bake)
-    and (@routine.cold_rest is :skip or @request.permits(@routine, :chill, times.chill))
+    and [Task.shape, :chill, :bake].all(task => can_be_at(@request, @routine, task, times.at(task)))
     and match @routine.cold_rest {
       :skip => shaped <= times.bake
-      :shaped => shaped <= times.chill and chilled <= times.bake
-      :bulk => chilled <= times.shape and shaped <= times.bake
+      :shaped => (@request.done.has(:chill) or shaped <= times.chill) and chilled <= times.bake
+      :bulk => (@request.done.has(:shape) or chilled <= times.shape) and shaped <= times.bake
     }
     and not batch.loaf_by(times, step_of(batch.last_load(times))).is_overproofed()
 }
 
 spec fn Attempt.adds_folds(self, unfolded: Times, times: Times) -> Bool {
-  times == Times { ..unfolded, first_fold: times.first_fold, second_fold: times.second_fold }
-    and Folds { first: times.first_fold, second: times.second_fold }.can_follow(
-      @mix, @request, @routine,
-    )
-    and times.second_fold + @routine.gap(:second_fold) <= min(times.shape, times.chill)
+  if @request.done.is_past_folding() { return times == unfolded }
+  any folds in @folds {
+    times == Times { ..unfolded, first_fold: folds.first, second_fold: folds.second }
+      and folds.rested <= min(times.shape, times.chill)
+  }
 }
 
 proof fn folds_complete_a_draft(attempt: Attempt, batch: Batch, unfolded: Times, times: Times) {
