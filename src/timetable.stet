@@ -50,11 +50,16 @@ fn tasks(plan: Plan) -> Text {
   var rows = List<List<Text>>()
   for task in plan.batch.routine.tasks() {
     window = clock.show_range(plan.windows.earliest.at(task), plan.windows.latest.at(task))
+    if plan.request.done.has(task) {
+      rows.push([window, "{task.title} (done)"])
+      continue
+    }
+
     rows.push([window, "{task.title} ({plan.batch.routine.minutes(task)} min)"])
     for line in instructions(plan, task) { rows.push(["", "  {line}"]) }
   }
 
-  tight = plan.batch.routine.tasks().filter(task => plan.windows.width(task) < 15)
+  tight = plan.batch.routine.tasks_left().filter(task => plan.windows.width(task) < 15)
   warning = if tight.is_empty() {
     ""
   } else {

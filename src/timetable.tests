@@ -2,8 +2,10 @@ import ./bakers { Baker }
 import ./clock { day }
 import ./planner
 import ./printout { Entry, Window, table_row, number_before, rest_of_line }
+import ./recipe { Jarful }
 import ./rehearsal
-import ./samples { Lateness, pick }
+import ./request { Request }
+import ./samples { Lateness, example_with, having_done, pick }
 import ./schedule { ColdRest }
 import ./search { Obstacle }
 
@@ -135,4 +137,14 @@ test "water that's printed in Fahrenheit is the water that was forecast" {
   plan = planner.plans(baker.request(), [:skip])[0]
   expect show(plan).contains("water at 54F")
   expect_faithful(baker, :skip, plan, [0, 0, 0, 0, 255, 255, 255])
+}
+
+test "a done task has its time and no instructions, and its share is rounded with halves up" {
+  (water, share) = each((84, 20), (85, 21))
+  done = having_done([("Fri 21:13", :feed(Jarful { seed: 40, flour: 80, water }))])
+  request = Request { ..example_with([("Fri 18:00", "Fri 22:00")]), done }
+  text = show(planner.plans(request, [:shaped])[0])
+  expect text.contains("\n{share}% starter, ") and not text.contains("Be on time")
+  expect text.contains("\nFri 21:13        Feed the starter (done)\nSat ")
+  expect text.contains("all {120 + water} g of the fed starter, 900 g flour")
 }
