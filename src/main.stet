@@ -19,6 +19,8 @@ data Options {
 
 Options is cli.Cli { file as "FILE", cold_rest as "--cold-rest" }
 
+data RuledOut { cold_rest: ColdRest }
+
 fn run(options: Options) -> Text {
   // The timetable is for the request that was read, with nothing relaxed to make it fit.
   claim before timetable.show(plan) {
@@ -29,8 +31,14 @@ fn run(options: Options) -> Text {
 
   if options.example { return request_file.example }
   input = io.reader_or_stdin(options.file?.path()).read_all()
-  cold_rests = ColdRest.all.filter(each => options.cold_rest is none or options.cold_rest == each)
-  plans = planner.plans(request_file.parse(input.utf8_lossy()), cold_rests)
+  request = request_file.parse(input.utf8_lossy())
+  cold_rests: List<ColdRest> = match options.cold_rest {
+    none => ColdRest.all.filter(each => request.done.allows(each))
+    some(cold_rest) if request.done.allows(cold_rest) => [cold_rest]
+    some(cold_rest) => fail RuledOut { cold_rest }
+  }
+
+  plans = planner.plans(request, cold_rests)
   var sections: List<Text> = [timetable.show(plans[0])]
   if options.hourly { sections.push(hourly.show(plans[0])) }
   if plans.size > 1 { sections.push(timetable.alternatives(plans[1..])) }
@@ -47,6 +55,7 @@ fn main() -> u8 {
     return match failure {
       search.Obstacle(obstacle) => report(1, "no plan fits. {obstacle.advice}")
       request_file.Mistake(mistake) => report(2, mistake.message())
+      RuledOut(e) => report(2, "the `did` lines rule out `--cold-rest {e.cold_rest.name}`")
       io.Error(e) => report(2, "{e}")
     }
   }

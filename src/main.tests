@@ -51,11 +51,129 @@ test "if only an overproofed plan would fit, none is printed" with scenarios {
   })
 }
 
+test "a --cold-rest that the done tasks rule out exits with 2" with scenarios {
+  input = request_file.example.replace("Fri 18:00", "Sat 17:00") + """
+    did feed Fri 21:30 with 40g starter 80g flour 80g water
+    did mix Sat 07:30 with water at 24C
+    did shape Sat 16:00
+    """
+  with_tool(() => {
+    expect run_command("--cold-rest bulk", input: input)
+      == refusal(2, "the `did` lines rule out `--cold-rest bulk`")
+    expect run_command("--cold-rest shaped", input: input).stdout.contains("Shape (done)")
+  })
+}
+
 test "a bad or missing file exits with 2" with scenarios {
   with_tool(() => {
     expect run_command("x") == refusal(2, "\"x\": no such file or folder")
     expect run_command("", input: "\nstart soon")
       == refusal(2, "line 2: expected a line like `start Fri 18:00`")
     expect run_command("--quickly").exit_code == 2
+  })
+}
+
+// The replanning ticket's cases. The `did` lines begin on line 13 if there's no `busy` line.
+fn replan(oven_holds: Int, start: Str, ready: Str, rest: Str, fridge: Str = "4C") -> Text {
+  """
+    flour 1000g
+    water 720g
+    salt 20g
+    loaves 2
+    oven holds {oven_holds}
+    starter doubled in 360m at 22C fed 1:2:2
+    kitchen 19C at 05:00
+    kitchen 22C at 16:00
+    fridge {fridge}
+    start {start}
+    ready {ready}
+    asleep 23:00-07:00
+    {rest}
+    """
+}
+
+const chilled_carelessly = """
+  did feed Fri 23:20 with 40g starter 80g flour 80g water
+  did mix Sat 08:40 with water at 26C
+  did fold Sat 08:55
+  did shape Sat 16:40
+  did chill Sat 17:50
+  """
+
+const chilled_replan: Str = embed "../test/replans/chilled.out"
+const fed_replan: Str = embed "../test/replans/fed.out"
+const mixed_replan: Str = embed "../test/replans/mixed.out"
+const cold_bulk_replan: Str = embed "../test/replans/cold_bulk.out"
+
+test "tasks done while asleep or too soon are fact, and a missed fold is dropped" with scenarios {
+  input = replan(1, "Sat 18:00", "Sun 10:00-12:00", chilled_carelessly)
+  with_tool(() => {
+    expect run_command("", input: input) == CommandResult { stdout: chilled_replan }
+  })
+}
+
+test "with only the feeding done, the water is chosen and the mix gets the rest" with scenarios {
+  input = replan(
+    2,
+    "Sat 06:30",
+    "Sat 18:00-18:15",
+    """
+      busy Sat 07:35-08:00
+      busy Sat 08:15-08:45
+      busy Sat 09:00-13:15
+      busy Sat 13:50-15:30
+      did feed Fri 22:15 with 35g starter 92g flour 90g water
+      """,
+  )
+  with_tool(() => {
+    expect run_command("--cold-rest skip", input: input) == CommandResult { stdout: fed_replan }
+  })
+}
+
+test "a dough that has risen by `start` isn't folded" with scenarios {
+  input = replan(
+    1,
+    "Sat 16:00",
+    "Sun 10:00-12:00",
+    """
+      busy Sat 16:20-17:00
+      busy Sat 17:15-23:00
+      did feed Fri 21:30 with 40g starter 80g flour 80g water
+      did mix Sat 07:30 with water at 24C
+      """,
+  )
+  with_tool(() => {
+    expect run_command("--cold-rest shaped", input: input) == CommandResult { stdout: mixed_replan }
+  })
+}
+
+test "a bulk dough that was chilled on Sunday is shaped on Monday" with scenarios {
+  input = replan(
+    2,
+    "Mon 06:00",
+    "Mon 13:30-14:00",
+    """
+      busy Mon 07:50-11:00
+      did chill Sun 20:00
+      did fold Sun 14:30
+      did fold Sun 13:45
+      did mix Sun 13:00 with water at 24C
+      did feed Sun 07:00 with 40g starter 80g flour 80g water
+      """,
+  )
+  with_tool(() => {
+    expect run_command("", input: input) == CommandResult { stdout: cold_bulk_replan }
+  })
+}
+
+test "a mix with no feeding, or a feeding that takes all the water, exits with 2" with scenarios {
+  (start, line) = each(
+    ("Sat 09:00", "did mix Sat 08:00 with water at 24C"),
+    ("Fri 22:00", "did feed Fri 21:00 with 40g starter 80g flour 700g water"),
+  )
+  with_tool(() => {
+    outcome = run_command("", input: replan(1, start, "Sun 10:00-12:00", line))
+    expect outcome.exit_code == 2 and outcome.stdout == ""
+    expect outcome.stderr.starts_with("sourdough: line 13: ")
   })
 }

@@ -21,6 +21,8 @@ pub data Request {
   has_risen: Bool = false,  // The dough is mixed, and has risen enough to shape at `start`.
 }
 
+pub fn Request.beginning(self) -> Minute { @done.at(:feed) else @start }
+
 pub fn Request.routine(self, cold_rest: ColdRest) -> Routine {
   drops_folds = @done.is_past_folding() or @has_risen
   Routine { cold_rest, oven_loads: @oven_loads, done: @done, drops_folds }

@@ -1,12 +1,15 @@
 // Reads a request from text that has one setting on each line, as example.txt does.
 import ./clock { Minute, Minutes, Period, day, week }
 import ./diary { Diary }
+import ./did_lines { DidLine }
+import ./done { Misstep }
 import ./dough { Temperature, degree }
 import ./kitchen { Kitchen, Reading }
-import ./recipe { Count, Feeding, Grams, Recipe, SomeGrams }
+import ./recipe { Count, Feeding, Grams, Recipe, Shortage, SomeGrams }
 import ./request { Request }
 import ./starter { TimedRise }
 import ./thermometer { Scale, read_temperature }
+import ./unattended
 
 pub const example: Str = embed "example.txt"
 
@@ -23,6 +26,7 @@ pub table Setting | repeats: Bool | form: Str {
   ready           | false         | "`ready Sun 10:00-13:00` or `ready Sun`"
   asleep          | true          | "`asleep 23:00-07:00` or `asleep Fri-Sat 23:30-08:00`"
   busy            | true          | "`busy Sat 10:00-13:00`, `busy Mon-Fri 09:00-17:00` or `busy Sat`"
+  did             | true          | "`did feed Fri 21:10 with 40g starter 80g flour 80g water`, in whole grams, `did mix Sat 08:40 with water at 24C`, from 0C to 38C, `did fold Sat 09:30`, `did shape Sat 16:00` or `did chill Sat 17:00`"
 }
 
 pub type Mistake =
@@ -31,6 +35,10 @@ pub type Mistake =
   | repeated(line: Int, setting: Setting)
   | missing(Setting)
   | impossible_rise
+  | did_again(line: Int, name: Text)
+  | same_time(line: Int, other_line: Int)
+  | out_of_order(line: Int, misstep: Misstep)
+  | too_little(line: Int, shortage: Shortage)
 
 pub fn Mistake.message(self) -> Text {
   match self {
@@ -40,6 +48,13 @@ pub fn Mistake.message(self) -> Text {
     :repeated(line, setting) => "line {line}: there's already a `{setting.name}` line"
     :missing(setting) => "there's no `{setting.name}` line: add one like {setting.form}"
     :impossible_rise => "no starter doubles that fast at that temperature: check the `starter` line"
+    :did_again(line, "fold") => "line {line}: there are already two `did fold` lines"
+    :did_again(line, name) => "line {line}: there's already a `did {name}` line"
+    :same_time(line, other) => "line {line}: the `did` on line {other} has the same time"
+    :out_of_order(line, misstep) =>
+      "line {line}: {misstep.message}. A `did` time is the latest such time at or before `start`"
+    :too_little(line, shortage) =>
+      "line {line}: this `did feed` leaves {shortage.title} with under a gram of flour or water"
   }
 }
 
@@ -59,6 +74,7 @@ type Form {
   start: Minute? = none,
   ready: Period? = none,
   blocked: List<Period> = [],
+  did: List<DidLine> = [],
 }
 
 pub fn parse(text: Str) -> Request {
@@ -68,7 +84,7 @@ pub fn parse(text: Str) -> Request {
     words = content.words().list()
     name = words.first() else continue
     setting = Setting.from_name(name) else fail Mistake.unknown(index + 1)
-    form.fill_in(setting, words[1..]) else fail Mistake.malformed(index + 1, setting)
+    form.fill_in(index + 1, setting, words[1..]) else fail Mistake.malformed(index + 1, setting)
     if (form.seen.has(setting) and not setting.repeats) or form.has_clashing_readings() {
       fail Mistake.repeated(index + 1, setting)
     }
@@ -80,7 +96,7 @@ pub fn parse(text: Str) -> Request {
 }
 
 // Returns none if the words aren't in the setting's form.
-fn Form.fill_in(edit self, setting: Setting, words: [Str]) -> ()? {
+fn Form.fill_in(edit self, line: Int, setting: Setting, words: [Str]) -> ()? {
   // No line undoes a blocked period, and none that gives one is skipped.
   claim (old @blocked).is_prefix_of(@blocked)
   claim if result is not none and setting is :asleep | :busy {
@@ -108,6 +124,7 @@ fn Form.fill_in(edit self, setting: Setting, words: [Str]) -> ()? {
       @ready = period
     }
     (:asleep | :busy, _) => @blocked.append(try read_periods(words))
+    (:did, _) => @did.push(try did_lines.read(line, words))
     else => return none
   }
 
@@ -143,8 +160,10 @@ fn Form.finish(self) -> Request {
     (result.oven_loads - 1) * holds < result.recipe.loaves <= result.oven_loads * holds
   }
 
-  // The bread isn't due in the past, or a week later than was meant.
-  claim if succeeds { result.start < result.ready.to <= result.start + week }
+  // The bread isn't due before the bake begins, or a week later than was meant.
+  claim if succeeds {
+    result.beginning() < result.ready.to <= result.beginning() + week
+  }
 
   // And it's due on the weekday and in the hours that were asked for.
   claim if succeeds {
@@ -164,7 +183,8 @@ fn Form.finish(self) -> Request {
   if @readings.is_empty() { fail Mistake.missing(:kitchen) }
   start = @start else fail Mistake.missing(:start)
   ready = @ready else fail Mistake.missing(:ready)
-  Request {
+  done = did_lines.put_in_order(@did, start, recipe, rise.feeding)
+  request = Request {
     recipe,
     oven_loads: @loaves.ceil_div(@oven_holds else @loaves),
     starter: rise.calibrate() else fail Mistake.impossible_rise,
@@ -172,8 +192,11 @@ fn Form.finish(self) -> Request {
     scale: @scale,
     diary: Diary { blocked: @blocked },
     start,
-    ready: ready.first_to_end_after(start),
+    ready: ready.first_to_end_after(done.at(:feed) else start),
+    done,
   }
+
+  Request { ..request, has_risen: unattended.has_risen(request) }
 }
 
 fn read_grams(word: Str) -> Grams? { Grams.of(try word.trim_suffix("g").parse_digits(10)) }

@@ -1,3 +1,6 @@
+import ./recipe { Jarful }
+import ./schedule { Task }
+
 const least = """
   flour 500
   water 350g
@@ -100,5 +103,78 @@ test "a `busy` line blocks just the minutes that it names" (
 
   for minute in 0..2 * week {
     expect diary.is_free(minute, minute + 1) != is_busy[minute % week]
+  }
+}
+
+const fed = "did feed Thu 21:10 with 40g starter 80g flour 80g water\n"
+const mixed = fed + "did mix Fri 08:40 with water at 24C\n"
+
+test "`did` lines come in any order, and a time is the latest one at or before `start`" {
+  request = parse(
+    least.replace("Fri 18:00", "Mon 01:00") + """
+      did shape Mon 01:00
+      DID Fold sunday 24:00
+      did mix Sun 20:07 with water at 75.2F
+      did fold Sun 21:00
+      did feed Mon 01:01 with 35 starter 92g flour 90g water
+      """
+  )
+  expect Task.all.map(task => request.done.at(task)) == [61 - week, -233, -180, 0, 60, none, none]
+  expect request.done.jarful == Jarful { seed: 35, flour: 92, water: 90 }
+  expect request.done.water == 24_000
+}
+
+test "`ready` is the first period that ends after the done feeding, even if it has passed" {
+  for (ready, end) in [("Thu 20:00-21:11", 3 * day + 1271), ("Thu 20:00-21:10", 10 * day + 1270)] {
+    expect parse(least.replace("Sun", ready) + fed).ready.to == end
+  }
+}
+
+test "a `did` line that can't be read is never ignored" {
+  words = each(
+    "",
+    "bake Fri 09:00",
+    "fold Fri",
+    "fold 09:00",
+    "fold Fri 09:00 twice",
+    "feed Fri 09:00",
+    "feed Fri 09:00 with 40.5g starter 80g flour 80g water",
+    "feed Fri 09:00 with 40g starter -80g flour 80g water",
+    "mix Fri 09:00",
+    "mix Fri 09:00 with water at 39C",
+  )
+  expect parse(least + "did {words}") fails :malformed(8, :did)
+}
+
+test "a `did` line that can't be true is named, with what's wrong" {
+  folded = mixed + "did fold Fri 10:00\ndid fold Fri 11:00\n"
+  (lines, message) = each(
+    (fed + fed, "line 9: there's already a `did feed` line"),
+    (folded + "did fold Fri 09:00", "line 12: there are already two `did fold` lines"),
+    (mixed + "did shape Fri 08:40", "line 10: the `did` on line 9 has the same time"),
+    (fed + "did mix Fri 18:01 with water at 24C", "line 9: there's no `did feed` before it"),
+    (fed + "did chill Fri 09:00", "line 9: there's no `did mix` before it"),
+    (folded + "did chill Fri 10:30", "line 11: a fold can't come after"),
+    (fed.replace("40g", "1g"), "line 8: this `did feed` leaves the old starter with under a gram"),
+    (fed.replace("80g flour", "0g flour"), "line 8: this `did feed` leaves the feeding with"),
+    (fed.replace("80g water", "330g water"), "line 8: this `did feed` leaves the mix with"),
+  )
+  _ = parse(least + lines) catch Mistake(mistake) {
+    expect mistake.message().starts_with(message)
+    return
+  }
+
+  panic("it's accepted")
+}
+
+test "a file with damaged `did` lines is read or refused, without a panic" (
+  position: u8,
+  patch: Text,
+) {
+  lines = mixed + "did fold Fri 10:00\ndid shape Fri 16:00\ndid chill Fri 17:00"
+  at = Int(position) % lines.size
+  _ = parse("{least}{lines[..at]}{patch}{lines[at + 1..]}") catch mistake {
+    expect not mistake.message().is_empty()
+    return
   }
 }

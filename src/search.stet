@@ -52,7 +52,7 @@ pub fn search(request: Request, cold_rest: ColdRest) -> Findings {
   claim every draft in result.drafts { draft.is_sound(request) }
 
   usual = search_within(request, cold_rest, usual_patience)
-  available = request.ready.to - (request.done.at(:feed) else request.start)
+  available = request.ready.to - request.beginning()
   if usual.drafts.is_empty() and available > usual_patience {
     search_within(request, cold_rest, available)
   } else {

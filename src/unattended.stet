@@ -1,0 +1,20 @@
+// What a mixed dough does if the baker does nothing more to it.
+import ./clock { week }
+import ./forecast { Batch, Method, is_ready_to_shape }
+import ./request { Request }
+import ./schedule { ColdRest, Times }
+
+// The tasks that aren't done are put off until a week after `start`.
+fn left_alone(request: Request) -> (Batch, Times)? {
+  water = try request.done.water
+  cold_rest = ColdRest.all.first_where(each => request.done.allows(each))
+    else panic("what's done is how some order begins")
+  batch = Batch.of(request, Method { build: none, water, cold_rest })
+    else panic("the feeding's weights were checked when they were read")
+  (batch, Times.all_at(request.start + week).with_done(request.done))
+}
+
+pub fn has_risen(request: Request) -> Bool {
+  (batch, times) = left_alone(request) else return false
+  is_ready_to_shape(batch.dough_at(times, request.start))
+}
