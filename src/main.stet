@@ -3,6 +3,7 @@ import io
 import system
 import ./hourly
 import ./planner
+import ./refusal
 import ./request_file
 import ./schedule { ColdRest }
 import ./search
@@ -20,6 +21,7 @@ data Options {
 Options is cli.Cli { file as "FILE", cold_rest as "--cold-rest" }
 
 data RuledOut { cold_rest: ColdRest }
+data NoPlan { explanation: Text }
 
 fn run(options: Options) -> Text {
   // The timetable is for the request that was read, with nothing relaxed to make it fit.
@@ -38,7 +40,10 @@ fn run(options: Options) -> Text {
     some(cold_rest) => fail RuledOut { cold_rest }
   }
 
-  plans = planner.plans(request, cold_rests)
+  plans = planner.plans(request, cold_rests) catch search.Obstacle(obstacle) {
+    fail NoPlan { explanation: refusal.explain(request, obstacle) }
+  }
+
   var sections: List<Text> = [timetable.show(plans[0])]
   if options.hourly { sections.push(hourly.show(plans[0])) }
   if plans.size > 1 { sections.push(timetable.alternatives(plans[1..])) }
@@ -53,7 +58,7 @@ fn main() -> u8 {
   options = cli.read<Options>("sourdough") catch e { return cli.report(e) }
   output = run(options) catch failure {
     return match failure {
-      search.Obstacle(obstacle) => report(1, "no plan fits. {obstacle.advice}")
+      NoPlan(e) => report(1, "no plan fits. {e.explanation}")
       request_file.Mistake(mistake) => report(2, mistake.message())
       RuledOut(e) => report(2, "the `did` lines rule out `--cold-rest {e.cold_rest.name}`")
       io.Error(e) => report(2, "{e}")

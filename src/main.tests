@@ -177,3 +177,33 @@ test "a mix with no feeding, or a feeding that takes all the water, exits with 2
     expect outcome.stderr.starts_with("sourdough: line 13: ")
   })
 }
+
+test "a baker who's out for the rest of the day is told when the dough overproofs" with scenarios {
+  input = replan(
+    1,
+    "Sat 11:00",
+    "Sun 10:00-12:00",
+    """
+      busy Sat 11:00-23:00
+      did feed Fri 21:30 with 40g starter 80g flour 80g water
+      did mix Sat 07:30 with water at 24C
+      did fold Sat 09:00
+      did fold Sat 10:00
+      """,
+  )
+  with_tool(() => {
+    outcome = run_command("", input: input)
+    expect outcome.exit_code == 1 and outcome.stdout == ""
+    expect outcome.stderr.ends_with(
+      " Left where it is, the dough passes 100% proof at Sat 20:30.\n"
+    )
+  })
+}
+
+test "once `ready` has passed, the bread isn't put off until next week" with scenarios {
+  input = replan(1, "Sun 14:00", "Sun 10:00-12:00", chilled_carelessly, fridge: "1C")
+  with_tool(() => {
+    expect run_command("", input: input)
+      == refusal(1, "no plan fits. `ready` has passed, so check `start`.")
+  })
+}

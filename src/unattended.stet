@@ -1,5 +1,6 @@
 // What a mixed dough does if the baker does nothing more to it.
-import ./clock { week }
+import ./clock { Minute, week }
+import ./dough { step_minutes }
 import ./forecast { Batch, Method, is_ready_to_shape }
 import ./request { Request }
 import ./schedule { ColdRest, Times }
@@ -17,4 +18,17 @@ fn left_alone(request: Request) -> (Batch, Times)? {
 pub fn has_risen(request: Request) -> Bool {
   (batch, times) = left_alone(request) else return false
   is_ready_to_shape(batch.dough_at(times, request.start))
+}
+
+// The first five-minute mark at which it's overproofed, unless that's over a week after `start`.
+pub fn overproofs_at(request: Request) -> Minute? {
+  (batch, times) = try left_alone(request)
+  var dough = batch.dough_at(times, times.mix), now = times.mix
+  for mark in times.mix.round_up(step_minutes)..=request.start + week by step_minutes {
+    dough = batch.ferment(dough, times, now, mark)
+    now = mark
+    if dough.is_overproofed() { return mark }
+  }
+
+  none
 }

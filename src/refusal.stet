@@ -1,0 +1,27 @@
+// Tells the baker why no plan fits, and what they can still do about it.
+import ./clock
+import ./request { Request }
+import ./search { Obstacle }
+import ./unattended
+
+pub fn explain(request: Request, obstacle: Obstacle) -> Text {
+  if not request.done.has(:feed) { return obstacle.advice }
+  if request.ready.to <= request.start { return "`ready` has passed, so check `start`." }
+  limit = unattended.overproofs_at(request) else return replan_advice(obstacle)
+  advice = if limit <= request.start {
+    "The dough has already overproofed. Begin a new bake, without the `did` lines."
+  } else {
+    replan_advice(obstacle)
+  }
+
+  "{advice} Left where it is, the dough passes 100% proof at {clock.show(limit)}."
+}
+
+// It's too late to begin sooner. Nor is a warmer or a colder spot suggested, since changing the
+// file's temperatures would change the forecast for the hours that have gone by.
+table replan_advice(obstacle: Obstacle) -> Str {
+  :no_time_to_bake or :unweighable => obstacle.advice
+  :no_ripe_starter                 => "The starter isn't ripe when you're free to mix. Free some hours or try a later `ready`, or if it's past its peak, feed it again and change the `did feed` line."
+  :no_time_to_rise                 => "There isn't time for the dough to rise and for the tasks that are left. Try a later `ready`, or free some hours."
+  :overproofs                      => "The dough would overproof before it could be baked. Free some hours, bring `ready` forward, or begin a new bake."
+}

@@ -1,0 +1,61 @@
+import ./clock { week }
+import ./planner
+import ./samples { at, example_with }
+import ./schedule { ColdRest }
+
+const fed = "did feed Fri 21:30 with 40g starter 80g flour 80g water\n"
+const mixed = fed + "did mix Sat 07:30 with water at 24C\n"
+const chilled = mixed + "did shape Sat 16:00\ndid chill Sat 17:00\n"
+
+fn request_at(start: Str, lines: Str, changes: List<(Str, Str)> = []) -> Request {
+  example_with([("Fri 18:00", "{start}\n{lines}"[..])] + changes)
+}
+
+fn refusal_of(request: Request) -> Text {
+  _ = planner.plans(request, ColdRest.all) catch Obstacle(obstacle) {
+    return explain(request, obstacle)
+  }
+
+  panic("there's a plan")
+}
+
+test "each way for a replan to fail has its own advice" {
+  (request, beginning) = each(
+    (request_at("Sat 08:00", mixed + "busy Sun"), "You aren't free for long enough"),
+    (request_at("Sat 15:00", fed), "The starter isn't ripe"),
+    (request_at("Sat 08:00", mixed, [("Sun 10:00-13:00", "Sat 17:00-19:00")]), "There isn't time"),
+    (request_at("Sat 08:00", mixed + "busy Sat 08:00-23:00"), "The dough would overproof"),
+    (request_at("Sun 07:00", mixed), "The dough has already overproofed"),
+  )
+  text = refusal_of(request)
+  expect text.starts_with(beginning)
+  expect text.contains("Left where it is") == request.done.has(:mix)
+}
+
+test "a replan is never told to start earlier" {
+  request = request_at("Sat 08:00", each(fed, mixed))
+  expect not explain(request, each(Obstacle.all)).contains("earlier")
+}
+
+test "`ready` has passed from the minute that it ends" {
+  expect refusal_of(request_at("Sun 13:00", chilled)) == "`ready` has passed, so check `start`."
+  expect not refusal_of(request_at("Sun 12:59", chilled)).contains("passed")
+}
+
+test "the time when the dough overproofs is given even if it has gone by" {
+  request = request_at(each("Sat 07:30", "Sat 20:29", "Sun 07:00"), mixed)
+  expect explain(request, :overproofs).ends_with("passes 100% proof at Sat 20:30.")
+}
+
+test "that time is left out if it's over a week after `start`" {
+  cold: List<(Str, Str)> = [("fridge 4C", "fridge 1C"), ("Sun 10:00-13:00", "Thu")]
+  limit = unattended.overproofs_at(request_at("Thu 12:00", chilled, cold))
+    else panic("it overproofs in the end")
+
+  // It's on a Wednesday, so the Wednesday before is after the chilling and before `ready`.
+  expect at("Wed 00:00") < limit - week < at("Wed 24:00")
+  for (early, is_given) in [(0, true), (1, false)] {
+    request = request_at(clock.show(limit - early), chilled, cold)
+    expect explain(request, :no_time_to_bake).contains("Left where it is") == is_given
+  }
+}
