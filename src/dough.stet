@@ -117,3 +117,14 @@ pub fn furthest(a: Dough, b: Dough) -> Dough {
     gas: max(a.gas, b.gas),
   }
 }
+
+// A dough that's as far behind as each of two, in every way.
+pub fn hindmost(a: Dough, b: Dough) -> Dough {
+  Dough {
+    temperature: min(a.temperature, b.temperature),
+    yeast: min(a.yeast, b.yeast),
+    acid: min(a.acid, b.acid),
+    proof: min(a.proof, b.proof),
+    gas: min(a.gas, b.gas),
+  }
+}

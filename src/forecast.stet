@@ -1,7 +1,9 @@
 // Follows one batch from the starter's feeding to the oven.
 import ./clock { Minute }
 import ./done { Done }
-import ./dough { Dough, Fraction, Lump, Temperature, blend, furthest, part, percent, whole }
+import ./dough {
+  Dough, Fraction, Lump, Temperature, blend, furthest, hindmost, part, percent, whole,
+}
 import ./kitchen { Kitchen, step_of }
 import ./recipe { Build, Weights }
 import ./request { Request }
@@ -217,9 +219,11 @@ pub fn Batch.forecast(self, times: Times) -> Forecast {
 
 pub fn is_ready_to_shape(dough: Dough) -> Bool { dough.gas >= 35 * percent }
 
+const least_proof = 65 * percent
+
 // A loaf has to have fermented enough, and to have risen again since it was shaped.
 pub fn is_ready_to_bake(loaf: Dough, at_shaping: Dough) -> Bool {
-  loaf.proof >= 65 * percent and loaf.gas - at_shaping.shaped().gas >= 20 * percent
+  loaf.proof >= least_proof and loaf.gas - at_shaping.shaped().gas >= 20 * percent
 }
 
 // It's too late to mind a mix or a shaping that came at a bad time.
@@ -287,4 +291,35 @@ fn Batch.worst_step(self, worst: Dough, windows: Windows, step: Int) -> Dough {
   largest = if step < step_of(windows.latest.shape) { @bulk } else { @loaf }
   smallest = if step < step_of(windows.earliest.shape) { @bulk } else { @loaf }
   furthest(worst.step(largest, air), worst.step(smallest, air))
+}
+
+// The opposite of `worst_step`: no choice of times leaves the dough further behind.
+fn Batch.slowest_step(self, slowest: Dough, windows: Windows, step: Int) -> Dough {
+  may_be_cold = @is_in_fridge(windows.earliest.chill, windows.latest.shape, step)
+  air = @kitchen.air(step, may_be_cold)
+  largest = if step < step_of(windows.latest.shape) { @bulk } else { @loaf }
+  smallest = if step < step_of(windows.earliest.shape) { @bulk } else { @loaf }
+  hindmost(slowest.step(largest, air), slowest.step(smallest, air))
+}
+
+// Takes the dough as it is at `from`. If this is true, it overproofs whichever times are picked.
+pub fn Batch.must_overproof(self, dough: Dough, windows: Windows, from: Minute) -> Bool {
+  var slowest = dough
+  for step in step_of(from)..step_of(@last_load(windows.earliest)) {
+    slowest = @slowest_step(slowest, windows, step)
+    if slowest.is_overproofed() { return true }
+  }
+
+  false
+}
+
+// And if this is, no choice of times has it proofed enough for the first load.
+pub fn Batch.must_underproof(self, dough: Dough, windows: Windows, from: Minute) -> Bool {
+  var fastest = dough
+  for step in step_of(from)..step_of(windows.latest.bake + preheat_minutes) {
+    if fastest.proof >= least_proof { return false }
+    fastest = @worst_step(fastest, windows, step)
+  }
+
+  fastest.proof < least_proof
 }

@@ -311,3 +311,48 @@ test "the starter isn't past its peak if it's fed during a warm spell inside its
     expect starter.is_ripe(plan.batch.forecast(Times { ..plan.windows.latest, feed }).starter)
   }
 }
+
+// Each of these bakers kept to a timetable, and the rest of it lies between the usual search's
+// marks. The first has only fed the starter.
+test "a replan is found even if it barely fits" {
+  file = each(
+    """
+      flour 813
+      water 552
+      salt 16
+      loaves 3
+      oven holds 1
+      starter doubled in 4h at 23C fed 1:2:4
+      kitchen 73F at 00:03
+      fridge 14C
+      ready Tue 15:46-15:52
+      asleep 23:00-07:00
+      busy Mon 19:00-21:20
+      busy Tue 01:09-01:40
+      busy Mon 12:09-16:34
+      start Mon 17:00
+      did feed Mon 10:20 with 3g starter 12g flour 25g water
+      """,
+    """
+      flour 2456
+      water 2333
+      salt 49
+      loaves 4
+      oven holds 1
+      starter doubled in 3h at 23C fed 1:4:2
+      kitchen 22C at 18:31
+      kitchen 17C at 09:38
+      fridge 9C
+      ready Tue 10:01-14:58
+      asleep 23:00-07:00
+      busy Mon 11:03-16:02
+      start Mon 20:15
+      did feed Mon 10:50 with 11g starter 74g flour 37g water
+      did mix Mon 17:30 with water at 12C
+      did fold Mon 19:00
+      """,
+  )
+  request = request_file.parse(file)
+  plan = plans(request, [:bulk])[0]
+  expect plan.batch.forecast(plan.windows.middle()).is_good(request.done)
+}

@@ -11,7 +11,7 @@ import ./penalty
 import ./plan
 import ./recipe { Build, Dilution, Share }
 import ./request { Request }
-import ./schedule { ColdRest, Routine, Task, Times }
+import ./schedule { ColdRest, Routine, Task, Times, Windows }
 import ./starter
 
 part proofs/search
@@ -51,17 +51,26 @@ pub data Findings { drafts: List<Draft>, obstacle: Obstacle }
 pub fn search(request: Request, cold_rest: ColdRest) -> Findings {
   claim every draft in result.drafts { draft.is_sound(request) }
 
-  usual = search_within(request, cold_rest, usual_patience)
+  var findings = search_within(request, cold_rest, usual_patience, :some_marks)
   available = request.ready.to - request.beginning()
-  if usual.drafts.is_empty() and available > usual_patience {
-    search_within(request, cold_rest, available)
-  } else {
-    usual
+  if findings.drafts.is_empty() and available > usual_patience {
+    findings = search_within(request, cold_rest, available, :some_marks)
   }
+
+  // A baker who has kept to a timetable must still get a plan, and the rest of that timetable may
+  // be the only one. This search skips hopeless doughs, so it doesn't learn what the obstacle is.
+  if findings.drafts.is_empty() and request.done.has(:feed) {
+    findings.drafts = search_within(request, cold_rest, available, :every_mark).drafts
+  }
+
+  findings
 }
 
+// Which five-minute marks are tried for the mix and the tasks after the folds.
+type Grid = some_marks | every_mark
+
 // Neither the starter nor the dough waits longer than `patience` for its next task.
-fn search_within(request: Request, cold_rest: ColdRest, patience: Minutes) -> Findings {
+fn search_within(request: Request, cold_rest: ColdRest, patience: Minutes, grid: Grid) -> Findings {
   claim every draft in result.drafts { draft.is_sound(request) }
 
   routine = request.routine(cold_rest)
@@ -71,9 +80,9 @@ fn search_within(request: Request, cold_rest: ColdRest, patience: Minutes) -> Fi
   }
 
   last_chances = openings.last_chances()
-  outcomes = parallel.map(mix_choices(openings), mix => {
+  outcomes = parallel.map(mix_choices(openings, grid), mix => {
     folds = fold_choices(openings, routine, mix)
-    Attempt { request, openings, routine, patience, last_chances, mix, folds }.run()
+    Attempt { request, openings, routine, patience, grid, last_chances, mix, folds }.run()
   })
 
   var obstacle = Obstacle.unweighable
@@ -86,7 +95,7 @@ fn is_worth_trying(openings: Openings, task: Task, at: Minute) -> Bool {
   openings.is_at_edge(task, at) or (at % 30 == 0 and openings.fit(task, at))
 }
 
-fn mix_choices(openings: Openings) -> List<Minute> {
+fn mix_choices(openings: Openings, grid: Grid) -> List<Minute> {
   claim every mix in result { can_be_at(openings.request, openings.routine, :mix, mix) }
 
   if openings.routine.done.at(:mix) is some(mixed) { return [mixed] }
@@ -94,7 +103,12 @@ fn mix_choices(openings: Openings) -> List<Minute> {
   for at in openings.start..openings.request.ready.to by step_minutes {
     invariant every mix in mixes { openings.request.permits(openings.routine, :mix, mix) }
 
-    if is_worth_trying(openings, :mix, at) { mixes.push(at) }
+    is_tried = match grid {
+      :some_marks => is_worth_trying(openings, :mix, at)
+      :every_mark => openings.fit(:mix, at)
+    }
+
+    if is_tried { mixes.push(at) }
   }
 
   mixes
@@ -129,6 +143,7 @@ type Attempt {
   openings: read Openings,
   routine: Routine,
   patience: Minutes,
+  grid: Grid,
   last_chances: Times,
   mix: Minute,
   folds: List<Folds>,
@@ -321,6 +336,7 @@ fn Attempt.chances(
     return [Progress { ..progress, now: at, dough: then, next_task_from: at + @routine.gap(task) }]
   }
 
+  if @grid is :every_mark and @is_hopeless(batch, progress) { return [] }
   var chances = List<Progress>(), dough = progress.dough, now = progress.now
 
   // What the dough does after the task's last chance is no reason for a refusal.
@@ -339,7 +355,8 @@ fn Attempt.chances(
     }
 
     if not (is_ready(dough) and @openings.fit(task, at)) { continue }
-    is_much_the_same = chances.last() is some(previous)
+    is_much_the_same = @grid is :some_marks
+      and chances.last() is some(previous)
       and now - previous.now < hour
       and dough.proof - previous.dough.proof < 4 * percent
     if is_much_the_same and not @openings.is_at_edge(task, at) { continue }
@@ -350,6 +367,24 @@ fn Attempt.chances(
   }
 
   chances
+}
+
+// Trying every mark would take minutes without this. It's never true if some way on would work.
+fn Attempt.is_hopeless(self, batch: Batch, progress: Progress) -> Bool {
+  var windows = Windows.exactly(progress.times)
+  var from = progress.next_task_from.round_up(step_minutes)
+  for task in @routine.tasks_left() {
+    if task is :first_fold | :second_fold or progress.times.at(task) != @request.ready.to {
+      continue
+    }
+
+    first = @openings.next(task, from) else return true
+    (windows.earliest.at(task), windows.latest.at(task)) = (first, @last_chances.at(task))
+    from = first + @routine.gap(task)
+  }
+
+  batch.must_underproof(progress.dough, windows, progress.now)
+    or batch.must_overproof(progress.dough, windows, progress.now)
 }
 
 fn Attempt.keep_if_best(
