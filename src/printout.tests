@@ -4,8 +4,8 @@ import ./clock { Minute, Minutes, day, hour, week }
 
 pub data Window { first: Minute, last: Minute }
 
-// A task's line, and the lines that are indented under it.
-pub data Entry { window: Window, title: Text, minutes: Minutes, instructions: Text }
+// A task's line, and the lines that are indented under it. One that's done has no length.
+pub data Entry { window: Window, title: Text, minutes: Minutes?, instructions: Text }
 
 pub fn entries(text: Str, start: Minute) -> List<Entry> {
   var found = List<Entry>()
@@ -17,7 +17,7 @@ pub fn entries(text: Str, start: Minute) -> List<Entry> {
       found.push(Entry {
         window: window(times, start),
         title: task.cut('(').0.trim(),
-        minutes: number_before(" min)", task),
+        minutes: if task.ends_with(" (done)") { none } else { number_before(" min)", task) },
         instructions: "",
       })
     }
@@ -25,6 +25,8 @@ pub fn entries(text: Str, start: Minute) -> List<Entry> {
 
   found
 }
+
+pub fn Entry.length(self) -> Minutes { @minutes else panic("{@title} is done") }
 
 // Reads "Sat 07:00" or "Sat 23:30-00:15", as the next such time from `start` on.
 pub fn window(text: Str, start: Minute) -> Window {

@@ -13,34 +13,67 @@ import ./thermometer
 // The dough as the last load goes in the oven.
 pub fn last_load(baker: Baker, text: Str, times: Times) -> Dough {
   entries = printout.entries(text, baker.start)
-  uses_fridge = entries.any(entry => entry.title == "Into the fridge")
-  room = room_of(baker)
-  jar = ripen(baker, entries[0].instructions, times)
-  var dough = mix(baker, entries[1].instructions, jar, room.air(times.mix / 5))
-
-  vigor = vigor_of(baker) * baker.flour / (baker.flour + 10 * baker.salt)
-  var grams = baker.flour + baker.water() + baker.salt, is_cold = false
-  for step in times.mix / 5..(times.bake + 45 * baker.loads()) / 5 {
-    if uses_fridge and step == times.chill / 5 { is_cold = true }
-    if step == times.shape / 5 {
-      dough = dough.shaped()
-      grams /= baker.loaves
-      is_cold = false
-    }
-
-    air = if is_cold { min((baker.fridge else 4) * degree, room.air(step)) } else { room.air(step) }
-    dough = dough.step(Lump(vigor, grams), air)
+  var bench = Bench(baker, entries[0].instructions, times.feed, entries[1].instructions, times.mix)
+  for entry in entries {
+    if entry.title == "Shape" { bench.perform(entry.title, times.shape) }
+    if entry.title == "Into the fridge" { bench.perform(entry.title, times.chill) }
   }
 
-  dough
+  bench.dough_at(times.bake + 45 * baker.loads())
 }
 
-fn ripen(baker: Baker, instructions: Str, times: Times) -> Dough {
+// A mixed dough, and where it is.
+pub type Bench {
+  pub readonly dough: Dough,
+  step: Int,
+  lump: Lump,
+  loaf: Lump,
+  room: Kitchen,
+  fridge: Temperature,
+  is_cold: Bool = false,
+}
+
+// The feeding and the mixing are worded as a timetable's instructions are.
+pub fn Bench.new(baker: Baker, feeding: Str, fed: Minute, mixing: Str, mixed: Minute) -> Bench {
+  room = room_of(baker)
+  vigor = vigor_of(baker) * baker.flour / (baker.flour + 10 * baker.salt)
+  grams = baker.flour + baker.water() + baker.salt
+  Bench {
+    dough: mix(baker, mixing, ripen(baker, feeding, fed, mixed), room.air(mixed / 5)),
+    step: mixed / 5,
+    lump: Lump(vigor, grams),
+    loaf: Lump(vigor, grams / baker.loaves),
+    room,
+    fridge: (baker.fridge else 4) * degree,
+  }
+}
+
+pub fn Bench.wait_until(edit self, at: Minute) {
+  while @step < at / 5 {
+    air = if @is_cold { min(@fridge, @room.air(@step)) } else { @room.air(@step) }
+    @dough = @dough.step(@lump, air)
+    @step += 1
+  }
+}
+
+pub fn Bench.perform(edit self, title: Str, at: Minute) {
+  @wait_until(at)
+  if title == "Into the fridge" { @is_cold = true }
+  if title == "Shape" { (@dough, @lump, @is_cold) = (@dough.shaped(), @loaf, false) }
+}
+
+pub fn Bench.dough_at(self, at: Minute) -> Dough {
+  var later = copy self
+  later.wait_until(at)
+  later.dough
+}
+
+pub fn ripen(baker: Baker, instructions: Str, fed: Minute, mixed: Minute) -> Dough {
   seed = number_before(" g starter", instructions)
   grams = seed + number_before(" g flour", instructions) + number_before(" g water", instructions)
   (room, lump) = (room_of(baker), Lump(vigor_of(baker), grams))
-  var jar = starter.just_fed(seed, grams, room.air(times.feed / 5))
-  for step in times.feed / 5..times.mix / 5 { jar = jar.step(lump, room.air(step)) }
+  var jar = starter.just_fed(seed, grams, room.air(fed / 5))
+  for step in fed / 5..mixed / 5 { jar = jar.step(lump, room.air(step)) }
   jar
 }
 

@@ -27,7 +27,7 @@ fn expect_times(baker: Baker, cold_rest: ColdRest, text: Str, lateness: Lateness
   entries = printout.entries(text, baker.start)
   expect entries.map(entry => entry.title).join(", ") == titles(cold_rest)
   baker.expect_to_manage(
-    List.filled_by(entries.size, i => (start_of(entries[i], lateness[i]), entries[i].minutes))
+    List.filled_by(entries.size, i => (start_of(entries[i], lateness[i]), entries[i].length()))
   )
 
   bake = entries[entries.size - 1]
@@ -35,7 +35,7 @@ fn expect_times(baker: Baker, cold_rest: ColdRest, text: Str, lateness: Lateness
   expect bake.instructions.contains("preheat for 45 min, then bake {loads} 45 min")
   expect bake.minutes == 45 + 45 * baker.loads()
 
-  until_cool = bake.minutes + hour
+  until_cool = bake.length() + hour
   expect number_before(" loa", text) == baker.loaves
   expect printout.window(rest_of_line("ready to cut ", text), baker.start)
     == Window { first: bake.window.first + until_cool, last: bake.window.last + until_cool }
