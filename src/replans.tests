@@ -1,5 +1,6 @@
 // Replans for generated bakers, from the file to the printed words. They're judged by the ticket's
 // rules and by rehearsal.tests, with no look at a Plan.
+import random
 import ./bakers { Baker }
 import ./clock { Minute, Minutes, hour }
 import ./dough { percent }
@@ -164,12 +165,15 @@ fn keep_to_timetables(
 
 test "a baker who keeps to a timetable can always replan" (
   drawn: Baker,
-  cold_rest: ColdRest,
   lateness: Lateness,
   delays: Lateness,
 ) {
   set_time_limit(600s)
-  _ = keep_to_timetables(drawn.at_home(), cold_rest, lateness, delays)
+
+  // Bread that's due in the night has no timetable to keep to, so this is due at 11:00.
+  notice = 26 * hour + (11 * hour - drawn.start - 26 * hour).floor_mod(clock.day)
+  baker = Baker { ..drawn.at_home(), notice }
+  for cold_rest in ColdRest.all { _ = keep_to_timetables(baker, cold_rest, lateness, delays) }
 }
 
 test "so can one who waits until each window is closing, from Sunday into Monday" {
@@ -187,4 +191,146 @@ test "so can one who waits until each window is closing, from Sunday into Monday
 
   lateness: Lateness = [101, 33, 255, 77, 201, 9, 255]
   expect keep_to_timetables(baker, each(ColdRest.all), lateness, [255; 7]) >= 5
+}
+
+// Some of a bake, done with no regard for the starter, the dough, the diary or the waits. Returns
+// the steps and the time of the replan.
+fn do_carelessly(baker: Baker, cold_rest: ColdRest, seed: u64) -> (List<Step>, Minute) {
+  var rng = random.new(seed), at = baker.start + rng.below(4 * hour)
+  (seed_grams, flour, water) = (2 * (5 + rng.below(15)), 1 + rng.below(150), 1 + rng.below(120))
+  parts = baker.fed.0 + baker.fed.1
+  old_flour = (2 * seed_grams * baker.fed.0 + parts) / (2 * parts)
+  feeding = "{seed_grams} g starter, {flour} g flour, {water} g water"
+  var steps: List<Step> = [Step { title: "Feed the starter", at, instructions: feeding }]
+
+  at += 1 + rng.below(16 * hour)
+  rest = (baker.flour - old_flour - flour, baker.water() - (seed_grams - old_flour) - water)
+  warmth = if rng.below(2) == 0 {
+    "{rng.below(38)}.{rng.below(10)}C"
+  } else {
+    "{32 + rng.below(69)}F"
+  }
+
+  mixing = "{rest.0} g flour, {rest.1} g water at {warmth}"
+  steps.push(Step { title: "Mix", at, instructions: mixing })
+
+  var titles: List<Str> = copy folds[..rng.below(3)]
+  ending: [Str; 2] = if cold_rest == :bulk {
+    ["Into the fridge", "Shape"]
+  } else {
+    ["Shape", "Into the fridge"]
+  }
+
+  titles.extend(ending[..rng.below(if cold_rest == :skip { 2 } else { 3 })])
+  for title in titles {
+    at += 1 + rng.below(if folds.has(title) { hour } else { rng.choice([4, 9 * hour]) else 1 })
+    steps.push(Step { title, at })
+  }
+
+  (steps, at + rng.below(rng.choice([10, 8 * hour]) else 1))
+}
+
+// Tries every five-minute mark for each task that's left.
+fn can_finish(baker: Baker, bench: Bench, titles: [Text], from: Minute, shaped_gas: Int) -> Bool {
+  title = titles[0]
+  var later = copy bench
+  for at in from.round_up(5)..baker.due() + baker.patience by 5 {
+    later.wait_until(at)
+    if later.dough.proof > 100 * percent { break }
+    if title == "Preheat and bake" {
+      minutes = 45 + 45 * baker.loads()
+      if not (baker.wants_bread_at(at + minutes + hour) and baker.is_free(at, minutes)) { continue }
+      loaf = later.dough_at(at + 45)
+      has_risen = loaf.proof >= 65 * percent and loaf.gas - shaped_gas >= 20 * percent
+      if has_risen and later.dough_at(at + minutes - 45).proof <= 100 * percent { return true }
+      continue
+    }
+
+    is_shaping = title == "Shape"
+    if is_shaping and later.dough.gas < 35 * percent { continue }
+    if not baker.is_free(at, if is_shaping { 20 } else { 5 }) { continue }
+    var after = copy later
+    after.perform(title, at)
+    gas = if is_shaping { after.dough.gas } else { shaped_gas }
+    if can_finish(baker, after, titles[1..], at + gap(title), gas) { return true }
+
+    // A fold does nothing to the forecast, so a later one is no better.
+    if folds.has(title) { break }
+  }
+
+  false
+}
+
+fn expect_deserved(baker: Baker, cold_rest: ColdRest, steps: [Step], now: Minute, text: Str) {
+  if baker.due() + baker.patience <= now {
+    expect text == "`ready` has passed, so check `start`."
+    return
+  }
+
+  last = steps[steps.size - 1]
+  shaping = steps.find_where(step => step.title == "Shape")
+  shaped_gas = if shaping is some(i) { rehearse(baker, steps[..=i]).dough.gas } else { 0 }
+  titles = titles_left(baker, cold_rest, steps, now)
+  from = max(now, last.at + gap(last.title))
+  expect not can_finish(baker, rehearse(baker, steps), titles, from, shaped_gas)
+
+  var bench = rehearse(baker, steps[..2])
+  for mark in steps[1].at / 5 * 5..=now + clock.week by 5 {
+    bench.wait_until(mark)
+    if bench.dough.proof > 100 * percent {
+      expect text.ends_with(" Left where it is, the dough passes 100% proof at {clock.show(mark)}.")
+      return
+    }
+
+    for step in steps[2..] {
+      if step.at / 5 == mark / 5 { bench.perform(step.title, step.at) }
+    }
+  }
+
+  expect not text.contains("Left where it is")
+}
+
+// Returns whether there was a plan.
+fn judge_careless_bake(baker: Baker, cold_rest: ColdRest, seed: u64, lateness: Lateness) -> Bool {
+  (steps, now) = do_carelessly(baker, cold_rest, seed)
+  text = answer(baker, cold_rest, steps, now)
+  if is_timetable(text) {
+    expect_sound(baker, cold_rest, steps, now, text, lateness)
+  } else {
+    expect_deserved(baker, cold_rest, steps, now, text)
+  }
+
+  is_timetable(text)
+}
+
+test "whatever was done to a dough, it gets a sound plan unless no times would work" (
+  drawn: Baker,
+  cold_rest: ColdRest,
+  seed: u64,
+  lateness: Lateness,
+) {
+  set_time_limit(600s)
+  _ = judge_careless_bake(drawn.at_home(), cold_rest, seed, lateness)
+}
+
+// Generated bakers lean toward awkward hours, where few careless bakes can be saved.
+test "on an ordinary day, some careless bakes are saved and some aren't" {
+  set_time_limit(120s)
+  baker = Baker {
+    loaves: 3,
+    oven_holds: 2,
+    later_reading: (11 * hour, 24),
+    start: 6 * clock.day + 2 * hour,
+    notice: 32 * hour,
+    patience: 5 * hour,
+    outings: [(13 * hour + 7, 95), none],
+  }
+
+  cold_rest = each(ColdRest.all)
+  var saved = 0
+  for seed in 0..100 {
+    if judge_careless_bake(baker, cold_rest, u64(seed), [128; 7]) { saved += 1 }
+  }
+
+  expect 5 <= saved <= 95
 }
