@@ -50,7 +50,6 @@ spec fn Attempt.advances(
 // The task is done or still parked, and the dough is the one that the forecast gives.
 spec fn Attempt.awaits(self, progress: Progress, task: Task, batch: Batch) -> Bool {
   task is :shape | :chill | :bake
-    and @routine.has(task)
     and progress.times.at(task) == (@routine.done.at(task) else @request.ready.to)
     and progress.now <= (@routine.done.at(task) else progress.next_task_from)
     and batch.predicts(progress.dough, progress.times, progress.now)
