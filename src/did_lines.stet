@@ -39,7 +39,20 @@ fn DidLine.time(self, start: Minute) -> Minute {
   start - (start - @at).floor_mod(week)
 }
 
+// It has what the lines say, and nothing else.
+pub spec fn is_told_by(done: Done, lines: [DidLine], start: Minute) -> Bool {
+  (every line in lines { done.records(line.deed, line.time(start)) }) and every deed: Deed {
+    every at: Minute {
+      if done.records(deed, at) {
+        any line in lines { line.deed == deed and line.time(start) == at }
+      }
+    }
+  }
+}
+
 pub fn put_in_order(lines: [DidLine], start: Minute, recipe: Recipe, usual: Feeding) -> Done {
+  claim if succeeds { is_told_by(result, lines, start) }
+
   for i, line in lines {
     if lines[..i].count(other => other.name == line.name)
         >= (if line.deed is :fold { 2 } else { 1 }) {
@@ -51,8 +64,11 @@ pub fn put_in_order(lines: [DidLine], start: Minute, recipe: Recipe, usual: Feed
     }
   }
 
+  in_order = lines.sorted_by(line => line.time(start))
   var so_far = done.nothing
-  for line in lines.sorted_by(line => line.time(start)) {
+  for i, line in in_order {
+    invariant is_told_by(so_far, in_order[..i], start)
+
     so_far = so_far.then(line.deed, line.time(start)) catch Misstep(misstep) {
       fail Mistake.out_of_order(line.number, misstep)
     }

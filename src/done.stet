@@ -51,6 +51,20 @@ pub fn Done.has(self, task: Task) -> Bool { @at(task) is not none }
 
 pub fn Done.is_past_folding(self) -> Bool { @has(:shape) or @has(:chill) }
 
+pub spec fn Done.ends_with(self, task: Task) -> Bool {
+  @has(task) and Task.all.all(other => other == task or @precedes(other, task))
+}
+
+pub spec fn Done.records(self, deed: Deed, at: Minute) -> Bool {
+  match deed {
+    :feed(jarful) => @feed == at and @jarful == jarful
+    :mix(water) => @mix == at and @water == water
+    :fold => @first_fold == at or @second_fold == at
+    :shape => @shape == at
+    :chill => @chill == at
+  }
+}
+
 // Why a deed can't come next.
 pub table Misstep | message: Str {
   too_soon        | "it's no later than the task before it"
@@ -62,6 +76,15 @@ pub table Misstep | message: Str {
 
 // Takes the deeds from the first to the last.
 pub fn Done.then(self, deed: Deed, at: Minute) -> Done {
+  // It adds this deed, and no other, and changes nothing that was done before.
+  claim if succeeds {
+    every other: Deed {
+      every time: Minute {
+        result.records(other, time) == (@records(other, time) or (other == deed and time == at))
+      }
+    }
+  }
+
   if Task.all.any(task => @at(task) is some(earlier) and earlier >= at) { fail Misstep.too_soon }
   if deed is not :feed(_) and not @has(:feed) { fail Misstep.not_fed }
   if deed is :fold | :shape | :chill and not @has(:mix) { fail Misstep.not_mixed }

@@ -92,6 +92,18 @@ pub type Plan {
         }
     }
   }
+  // The wait after the last task that's done, in case a routine has the wrong one before the next.
+  claim every times: Times {
+    if @windows.allow(times) {
+      every task: Task {
+        every next: Task {
+          if @request.done.ends_with(task) and @batch.routine.is_left(next) {
+            times.at(task) + @batch.routine.minutes(task) + task.wait <= times.at(next)
+          }
+        }
+      }
+    }
+  }
 
 // The baker is told whole degrees, and a fraction of one more can overproof a loaf. Water that's
 // already in the dough is as warm as they say it was.

@@ -152,6 +152,7 @@ fn Form.finish(self) -> Request {
       and @scale == result.scale
       and @start == result.start
       and @blocked == result.diary.blocked
+      and did_lines.is_told_by(result.done, @did, result.start)
   }
 
   // Every loaf gets baked, and no load is empty.

@@ -47,6 +47,8 @@ fn share(plan: Plan) -> Int {
 fn hours(minutes: Int) -> Text { "{(minutes + hour / 2) / hour} h" }
 
 fn tasks(plan: Plan) -> Text {
+  claim before instructions(_, task) { not plan.request.done.has(task) }
+
   var rows = List<List<Text>>()
   for task in plan.batch.routine.tasks() {
     window = clock.show_range(plan.windows.earliest.at(task), plan.windows.latest.at(task))
