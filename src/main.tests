@@ -207,3 +207,23 @@ test "once `ready` has passed, the bread isn't put off until next week" with sce
       == refusal(1, "no plan fits. `ready` has passed, so check `start`.")
   })
 }
+
+test "a replan lists only the plans that are still possible, and --hourly runs from the mix"
+    with scenarios {
+  input = request_file.example
+      .replace("Fri 18:00", "Mon 07:02")
+      .replace("Sun 10:00-13:00", "Mon")
+      .replace("Mon-Fri", "Tue-Fri")
+    + """
+      did feed Sun 11:10 with 40g starter 80g flour 80g water
+      did mix Sun 21:43 with water at 24C
+      did shape Mon 07:01
+      """
+  with_tool(() => {
+    sections = run_command("--hourly", input: input).stdout.split_text("\n\n").list()
+    [.., hours, others] = sections else panic("there's no timetable")
+    expect hours.lines()[1].starts_with("Sun 21:43   mix")
+      and hours.lines()[2].starts_with("Sun 22:00")
+    expect others.lines().size == 2 and not others.contains("bulk")
+  })
+}
