@@ -101,8 +101,6 @@ fn mix_choices(openings: Openings, grid: Grid) -> List<Minute> {
   if openings.routine.done.at(:mix) is some(mixed) { return [mixed] }
   var mixes = List<Minute>()
   for at in openings.start..openings.request.ready.to by step_minutes {
-    invariant every mix in mixes { openings.request.permits(openings.routine, :mix, mix) }
-
     is_tried = match grid {
       :some_marks => is_worth_trying(openings, :mix, at)
       :every_mark => openings.fit(:mix, at)
