@@ -36,4 +36,4 @@
 - A done task shows its time, its title and `(done)`. The summary shows the starter's share to the nearest percent, halves up, and the water to the nearest degree, though the forecast uses both as they were given.
 - If the usual search finds no replan with some kind of cold rest, every five-minute mark is tried for each task that's left.
 - If `ready` ends at or before `start`, it exits with 1 and says to check `start`.
-- A refusal never advises an earlier `start`. If the dough is mixed and `ready` hasn't passed, it ends with the first five-minute mark at which the dough is overproofed if it's left where it is, unless that's over a week after `start`.
+- A refusal never advises an earlier `start`, and a dough that's overproofed by `start` is said to be so, whatever else stands in the way. If the dough is mixed and `ready` hasn't passed, it ends with the first five-minute mark at which the dough is overproofed if it's left where it is, unless that's over a week after `start`.
