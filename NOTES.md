@@ -1,8 +1,7 @@
 # Notes
 
 ## Open questions about the spec
-- Should a replan be able to say that the kitchen has changed? The `kitchen` and `fridge` lines cover the hours that have gone by too, so editing them changes the forecast for what's done. That's why a replan's advice never suggests a warmer or a colder spot.
-- Does rule 7 cover a baker who hasn't fed the starter yet? We say no, since a file with no `did` lines gets a fresh plan, and that search can miss one with no slack.
+- With `weigh to`, may the totals miss the recipe so that the mix can be rounded? The ticket asks for a rounded mix, but doesn't lift rule 3 or SPEC.md's exact totals. After a feeding of 15 g, 70 g and 70 g, a recipe with 1000 g of flour has 922 g left, and 920 g would make its total 998 g. We keep rule 3, so the mix gets exactly what's left, in a replan too, even if that isn't a whole number of steps or is less than one.
 
 ## Rules that must always hold
 1. I'm never asked to do anything while I'm busy or asleep, wherever in its window I start it.
@@ -11,7 +10,8 @@
 4. I'm never offered a plan that's predicted to overproof, whichever times I pick from the windows, even if nothing else fits. That goes for every oven load, and for the weights and the water temperature as I'm told to measure them.
 5. I'm asked to do nothing before `start`, and the bread is ready when I asked for it.
 6. What I've done is never moved, changed or asked for again, and the forecast is for the dough that I really made.
-7. If I've kept to a timetable, and replan before its next window closes with nothing else changed, I still get a plan.
+7. If I've kept to a timetable, and replan after the feeding and before its next window closes with nothing else changed, I still get a plan.
+8. With `weigh to`, the old starter that I'm told to weigh is always a whole number of steps, and at least one.
 
 ## Other rules that a user would notice
 - A recipe's flour and water include what's in the starter.
@@ -28,6 +28,10 @@
 - The starter has doubled and isn't past its peak at the mix, the dough has risen by 35% before shaping, and a loaf is at least 65% proofed and has regained some gas before it's baked. A mix or a shaping that's done is exempt.
 - Of the safe plans, it prefers wide windows, a loaf that's about 82% proofed, and ordinary amounts of starter and warmth. Windows stop at two hours for feeding and baking, half an hour for folds and an hour for the rest. A plan is offered however narrow its windows are.
 
+### Weighing in steps
+- Each feeding is worked out in whole grams and then rounded. It isn't tried unless each row of the totals has a gram of flour and of water, both before and after that. If that leaves no feeding, the refusal names the step.
+- The preference for an ordinary amount of starter goes by the share before rounding. The summary and the list of other plans show the share after it, to the nearest percent, halves up.
+
 ### Replans
 - A `did` line's time is when the task began, and is the latest such time at or before `start`. It can be any minute, but windows begin and end on five-minute marks.
 - By their times, the done tasks have to be how one of the three orders begins, though folds may be missing, and no two may share a time. The weights have to leave a gram of flour and of water in each row of the totals. Otherwise it exits with 2 and names a `did` line.
@@ -36,4 +40,4 @@
 - A done task shows its time, its title and `(done)`. The summary shows the starter's share to the nearest percent, halves up, and the water to the nearest degree, though the forecast uses both as they were given.
 - If the usual search finds no replan with some kind of cold rest, every five-minute mark is tried for each task that's left.
 - If `ready` ends at or before `start`, it exits with 1 and says to check `start`.
-- A refusal never advises an earlier `start`, and a dough that's overproofed by `start` is said to be so, whatever else stands in the way. If the dough is mixed and `ready` hasn't passed, it ends with the first five-minute mark at which the dough is overproofed if it's left where it is, unless that's over a week after `start`.
+- A refusal never advises an earlier `start` or a warmer or colder spot, and a dough that's overproofed by `start` is said to be so, whatever else stands in the way. If the dough is mixed and `ready` hasn't passed, it ends with the first five-minute mark at which the dough is overproofed if it's left where it is, unless that's over a week after `start`.
