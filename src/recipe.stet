@@ -113,3 +113,44 @@ pub fn Recipe.weigh_around(self, jarful: Jarful, usual: Feeding) -> Weights {
     mix,
   }
 }
+
+// The grams between one reading of the baker's scale and the next.
+pub type WeighingStep = Int where 1 <= it <= 50
+
+pub spec fn is_in_steps(grams: Int, step: WeighingStep) -> Bool {
+  grams >= step and grams % step == 0
+}
+
+// It's the nearest multiple of the step, with halves going up, but at least one step.
+spec fn rounds_to(grams: Int, rounded: Int, step: WeighingStep) -> Bool {
+  is_in_steps(rounded, step)
+    and if grams < step { rounded == step } else { -step < 2 * (rounded - grams) <= step }
+}
+
+fn round_grams(grams: Size, step: WeighingStep) -> Int {
+  claim rounds_to(grams, result, step)
+
+  max((grams + step / 2) / step, 1) * step
+}
+
+pub spec fn Weights.round_feeding_of(self, exact: Weights, step: WeighingStep) -> Bool {
+  rounds_to(exact.seed.grams(), @seed.grams(), step)
+    and rounds_to(exact.feed.flour, @feed.flour, step)
+    and rounds_to(exact.feed.water, @feed.water, step)
+}
+
+// The mix gets exactly what's left. Where that isn't in whole steps already, rounding it would
+// change the recipe's totals. Returns none if some part would come to less than a gram.
+pub fn Recipe.round_feeding(self, exact: Weights, step: WeighingStep, usual: Feeding) -> Weights? {
+  claim if result is some(weights) {
+    weights.adds_up_to(self) and weights.round_feeding_of(exact, step)
+  }
+
+  jarful = Jarful {
+    seed: round_grams(exact.seed.grams(), step),
+    flour: round_grams(exact.feed.flour, step),
+    water: round_grams(exact.feed.water, step),
+  }
+
+  @weigh_around(jarful, usual) catch Shortage(_) { return none }
+}

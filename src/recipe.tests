@@ -71,3 +71,45 @@ test "a jar that was fed as planned gives the planned weights" (
 
   expect recipe.weigh_around(jarful, usual) == planned
 }
+
+test "a weight goes to the nearest step, with halves going up, and never to nothing" {
+  expect [1, 2, 7, 8, 18, 90, 91].map(grams => round_grams(grams, 5)) == [5, 5, 5, 10, 20, 90, 90]
+  expect [24, 74, 75].map(grams => round_grams(grams, 50)) == [50, 50, 100]
+  expect [1, 2, 91].map(grams => round_grams(grams, 1)) == [1, 2, 91]
+}
+
+fn rounded(recipe: Recipe, build: Build, step: WeighingStep, usual: Feeding = liquid) -> Weights? {
+  exact = recipe.weigh(build.share, build.dilution, usual) else panic("it can be weighed in grams")
+  recipe.round_feeding(exact, step, usual)
+}
+
+test "a feeding of 18 g, 91 g and 91 g becomes 20 g, 90 g and 90 g" {
+  expect rounded(country, Build { share: 20, dilution: 11 }, 5) == Weights {
+    seed: Portion { flour: 10, water: 10 },
+    feed: Portion { flour: 90, water: 90 },
+    mix: Portion { flour: 900, water: 620 },
+  }
+}
+
+test "the mix is left between steps if rounding it would change the totals" {
+  expect rounded(country, Build { share: 15, dilution: 11 }, 5) == Weights {
+    seed: Portion { flour: 8, water: 7 },
+    feed: Portion { flour: 70, water: 70 },
+    mix: Portion { flour: 922, water: 643 },
+  }
+}
+
+test "a feeding is refused if rounding leaves the mix or the old starter with no water" {
+  build = Build { share: 20, dilution: 5 }
+  small = Recipe { ..country, flour: 100, water: 76 }
+  expect rounded(small, build, 50)?.mix == Portion { flour: 25, water: 1 }
+  expect rounded(Recipe { ..small, water: 75 }, build, 50) is none
+
+  // A replan would refuse these 3 g of old starter, so the baker mustn't be told to use them.
+  expect rounded(small, build, 3, Feeding { seed: 1, flour: 5, water: 1 }) is none
+}
+
+test "steps of a gram change nothing" (recipe: Recipe, build: Build, usual: Feeding) {
+  exact = recipe.weigh(build.share, build.dilution, usual) else return
+  expect recipe.round_feeding(exact, 1, usual) == exact
+}
