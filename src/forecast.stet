@@ -41,8 +41,12 @@ pub spec fn Batch.is_for(self, request: Request) -> Bool {
   @weights.adds_up_to(recipe)
     and match request.done.jarful {
       some(jarful) => @method.build is none and @weights.hold(jarful)
-      none => @method.build is some(build)
-        and @weights.starter_grams() == recipe.flour * build.share / 100
+      none => @method.build is some(build) and match request.weigh_to {
+        none => @weights.starter_grams() == recipe.flour * build.share / 100
+        some(step) => recipe.weigh(build.share, build.dilution, request.starter.feeding)
+            is some(exact)
+          and @weights.round_feeding_of(exact, step)
+      }
     }
     and @method.agrees_with(request.done)
     and @kitchen == request.kitchen

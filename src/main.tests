@@ -227,3 +227,115 @@ test "a replan lists only the plans that are still possible, and --hourly runs f
     expect others.lines().size == 2 and not others.contains("bulk")
   })
 }
+
+// The rounding ticket's cases.
+const two_loaves = """
+  flour 1000g
+  water 720g
+  salt 18g
+  loaves 2
+  oven holds 1
+  starter doubled in 360m at 22C fed 1:2:2
+  kitchen 20C at 05:00
+  kitchen 22C at 16:00
+  fridge 4C
+  start Fri 19:30
+  ready Sun 10:15-11:15
+  busy Fri 19:40-07:30
+  busy Sat 07:50-08:30
+  busy Sat 08:35-09:30
+  busy Sat 09:35-14:30
+  busy Sat 14:50-15:30
+  busy Sat 15:35-08:00
+  """
+
+const large_loaf = """
+  flour 750g
+  water 530g
+  salt 16g
+  loaves 1
+  oven holds 1
+  starter doubled in 360m at 22C fed 1:2:2
+  kitchen 21C at 05:00
+  kitchen 23C at 16:00
+  fridge 4C
+  start Fri 22:30
+  ready Sat 20:00-21:00
+  busy Fri 22:40-07:30
+  busy Sat 07:50-08:30
+  busy Sat 08:35-09:30
+  busy Sat 09:35-15:30
+  busy Sat 15:50-18:30
+  """
+
+const small_loaf = """
+  flour 550g
+  water 390g
+  salt 11g
+  loaves 1
+  oven holds 1
+  starter doubled in 360m at 22C fed 1:2:2
+  kitchen 21C at 05:00
+  kitchen 23C at 16:00
+  fridge 4C
+  start Fri 18:30
+  ready Sun 09:30-10:30
+  busy Fri 18:40-07:30
+  busy Sat 07:50-08:30
+  busy Sat 08:35-09:30
+  busy Sat 09:35-16:30
+  busy Sat 16:50-17:30
+  busy Sat 17:35-08:00
+  """
+
+const rounded_to_1g: Str = embed "../test/rounded/1g.out"
+const rounded_to_2g: Str = embed "../test/rounded/2g.out"
+const rounded_to_5g: Str = embed "../test/rounded/5g.out"
+const rounded_to_10g: Str = embed "../test/rounded/10g.out"
+const rounded_replan: Str = embed "../test/rounded/fed.out"
+
+test "`weigh to` rounds the weights, and the forecast and the share follow them" with scenarios {
+  (bake, step, cold_rest, stdout) = each(
+    (two_loaves, 1, "shaped", rounded_to_1g),
+    (small_loaf, 2, "shaped", rounded_to_2g),
+    (two_loaves, 5, "shaped", rounded_to_5g),
+    (large_loaf, 10, "skip", rounded_to_10g),
+  )
+  with_tool(() => {
+    expect run_command("--cold-rest {cold_rest}", input: "{bake}\nweigh to {step}g\n")
+      == CommandResult { stdout }
+  })
+}
+
+// The added lines begin on line 18.
+fn oddly_fed(lines: Str) -> Text {
+  replan(
+    2,
+    "Sat 06:30",
+    "Sat 18:00-18:15",
+    """
+      busy Sat 07:35-08:00
+      busy Sat 08:15-08:45
+      busy Sat 09:00-13:15
+      busy Sat 13:50-15:30
+      did feed Fri 22:15 with 34g starter 93g flour 88g water
+      {lines}
+      """,
+  )
+}
+
+test "`weigh to` leaves the weights in `did feed` as they were given" with scenarios {
+  with_tool(() => {
+    expect run_command("--cold-rest skip", input: oddly_fed("weigh to 5g"))
+      == CommandResult { stdout: rounded_replan }
+  })
+}
+
+test "a bad step or a second `weigh to` exits with 2, and names the line" with scenarios {
+  with_tool(() => {
+    expect run_command("--cold-rest skip", input: oddly_fed("weigh to 0g"))
+      == refusal(2, "line 18: expected a line like `weigh to 5g`, in whole grams from 1 to 50")
+    expect run_command("--cold-rest skip", input: oddly_fed("weigh to 5g\nweigh to 10g"))
+      == refusal(2, "line 19: there's already a `weigh` line")
+  })
+}

@@ -2,6 +2,7 @@
 import ./dough { percent }
 import ./forecast { Batch, Method }
 import ./kitchen { step_of }
+import ./recipe { is_in_steps }
 import ./request { Request }
 import ./schedule { Task, Times, Windows }
 import ./starter
@@ -14,6 +15,12 @@ pub type Plan {
   claim @batch.weights.adds_up_to(@request.recipe)
   claim @batch.is_for(@request) and Batch.of(@request, @batch.method) == @batch
   claim can_measure_water(@request, @batch.method)
+  // The baker's scale can show each weight of a feeding that's still to come.
+  claim if @request.weigh_to is some(step) and not @request.done.has(:feed) {
+    is_in_steps(@batch.weights.seed.grams(), step)
+      and is_in_steps(@batch.weights.feed.flour, step)
+      and is_in_steps(@batch.weights.feed.water, step)
+  }
   // No window is empty, so the claims below are about something.
   claim @windows.allow(@windows.earliest)
   // What's done stays where it was, and everything else is still to come.

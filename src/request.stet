@@ -3,7 +3,7 @@ import ./clock { Minute, Period }
 import ./diary { Diary }
 import ./done { Done }
 import ./kitchen { Kitchen }
-import ./recipe { Build, Count, Recipe, Weights }
+import ./recipe { Build, Count, Recipe, WeighingStep, Weights }
 import ./schedule { ColdRest, Routine, Task }
 import ./starter { Starter }
 import ./thermometer { Scale }
@@ -17,6 +17,7 @@ pub data Request {
   diary: Diary,
   start: Minute,  // Nothing is planned before this.
   ready: Period,  // The bread becomes cool enough to cut in this period, or just as it ends.
+  weigh_to: WeighingStep? = none,
   done: Done = done.nothing,
   has_risen: Bool = false,  // The dough is mixed, and has risen enough to shape at `start`.
 }
@@ -31,7 +32,11 @@ pub fn Request.routine(self, cold_rest: ColdRest) -> Routine {
 // There has to be a build or a feeding that's done, and not both.
 pub fn Request.weigh(self, build: Build?) -> Weights? {
   match (build, @done.jarful) {
-    (some(chosen), none) => @recipe.weigh(chosen.share, chosen.dilution, @starter.feeding)
+    (some(chosen), none) => {
+      exact = try @recipe.weigh(chosen.share, chosen.dilution, @starter.feeding)
+      step = @weigh_to else return exact
+      @recipe.round_feeding(exact, step, @starter.feeding)
+    }
     (none, some(jarful)) => @recipe.weigh_around(jarful, @starter.feeding) catch _ { return none }
     else => none
   }

@@ -5,7 +5,7 @@ import ./did_lines { DidLine }
 import ./done { Misstep }
 import ./dough { Temperature, degree }
 import ./kitchen { Kitchen, Reading }
-import ./recipe { Count, Feeding, Grams, Recipe, Shortage, SomeGrams }
+import ./recipe { Count, Feeding, Grams, Recipe, Shortage, SomeGrams, WeighingStep }
 import ./request { Request }
 import ./starter { TimedRise }
 import ./thermometer { Scale, read_temperature }
@@ -27,6 +27,7 @@ pub table Setting | repeats: Bool | form: Str {
   asleep          | true          | "`asleep 23:00-07:00` or `asleep Fri-Sat 23:30-08:00`"
   busy            | true          | "`busy Sat 10:00-13:00`, `busy Mon-Fri 09:00-17:00` or `busy Sat`"
   did             | true          | "`did feed Fri 21:10 with 40g starter 80g flour 80g water`, in whole grams, `did mix Sat 08:40 with water at 24C`, from 0C to 38C, `did fold Sat 09:30`, `did shape Sat 16:00` or `did chill Sat 17:00`"
+  weigh           | false         | "`weigh to 5g`, in whole grams from 1 to 50"
 }
 
 pub type Mistake =
@@ -66,6 +67,7 @@ type Form {
   salt: Grams? = none,
   loaves: Count = 1,
   oven_holds: Count? = none,
+  weigh_to: WeighingStep? = none,
   rise: TimedRise? = none,
   readings: List<Reading> = [],
   is_steady: Bool = false,  // One reading was given for the whole day.
@@ -109,6 +111,7 @@ fn Form.fill_in(edit self, line: Int, setting: Setting, words: [Str]) -> ()? {
     (:salt, [grams]) => @salt = try read_grams(grams)
     (:loaves, [count]) => @loaves = try read_count(count)
     (:oven, ["holds", count]) => @oven_holds = try read_count(count)
+    (:weigh, ["to", grams]) => @weigh_to = try WeighingStep.of(try read_grams(grams))
     (:starter, _) => @rise = try read_rise(words)
     (:kitchen, [temperature]) => {
       try @add_reading(temperature, 0)
@@ -149,6 +152,7 @@ fn Form.finish(self) -> Request {
       and @water == result.recipe.water
       and @salt == result.recipe.salt
       and @loaves == result.recipe.loaves
+      and @weigh_to == result.weigh_to
       and @scale == result.scale
       and @start == result.start
       and @blocked == result.diary.blocked
@@ -194,6 +198,7 @@ fn Form.finish(self) -> Request {
     diary: Diary { blocked: @blocked },
     start,
     ready: ready.first_to_end_after(done.at(:feed) else start),
+    weigh_to: @weigh_to,
     done,
   }
 

@@ -60,6 +60,15 @@ test "each mistake is named" {
   expect parse(least.replace("5h", "5m")) fails :impossible_rise
 }
 
+test "`weigh to` takes one step, in whole grams from 1 to 50" {
+  expect parse(least).weigh_to is none
+  expect parse(least + "weigh to 1g").weigh_to == 1 and parse(least + "Weigh to 50").weigh_to == 50
+  expect parse(least + "weigh to 5g\nweigh to 5g") fails :repeated(9, :weigh)
+
+  words = each("to 0g", "to 51g", "to 2.5g", "to -5g", "to 5kg", "to 5 g", "to", "5g", "")
+  expect parse(least + "weigh {words}") fails :malformed(8, :weigh)
+}
+
 test "a damaged file is read or refused, without a panic" (position: u16, patch: Text) {
   at = Int(position) % example.size
   _ = parse("{example[..at]}{patch}{example[at + 1..]}") catch mistake {

@@ -37,11 +37,12 @@ fn summary(plan: Plan) -> Text {
   "{share(plan)}% starter, water at {plan.request.scale.show(method.water)}, {cold_rest}"
 }
 
-// The share that was chosen, or else the nearest whole percent, with halves rounded up.
+// The share that was chosen. If the feeding is rounded or done, it's the nearest whole percent,
+// with halves rounded up.
 fn share(plan: Plan) -> Int {
+  if plan.batch.method.build is some(build) and plan.request.weigh_to is none { return build.share }
   flour = plan.request.recipe.flour
-  plan.batch.method.build?.share
-    else ((200 * plan.batch.weights.starter_grams() + flour) / (2 * flour))
+  (200 * plan.batch.weights.starter_grams() + flour) / (2 * flour)
 }
 
 fn hours(minutes: Int) -> Text { "{(minutes + hour / 2) / hour} h" }
