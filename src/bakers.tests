@@ -2,6 +2,7 @@
 // that a slip in reading the file shows too.
 import ./clock { Minute, Minutes, day, hour, week }
 import ./kitchen { TimeOfDay }
+import ./recipe { WeighingStep }
 import ./request { Request }
 import ./request_file
 import ./thermometer { Scale }
@@ -38,6 +39,7 @@ pub data Baker {
   patience: Spell = 3 * hour,                    // how long `ready` lasts
   outings: [(Delay, Spell)?; 2] = [none, none],  // counted from the start
   days_away: Days = 0,                           // extra days, all blocked, before the bread's day
+  weigh_to: WeighingStep? = none,
 }
 
 // Most travelers have no plan, so generated bakers stay at home, where more of them get one.
@@ -73,6 +75,7 @@ pub fn Baker.file(self) -> Text {
   }
 
   if @fridge is some(celsius) { text.add("fridge {@degrees(celsius)}\n") }
+  if @weigh_to is some(step) { text.add("weigh to {step}g\n") }
   for outing in @outings {
     if outing is some((delay, length)) { text.add("busy {period(@start + delay, length)}\n") }
   }

@@ -193,6 +193,12 @@ test "so can one who waits until each window is closing, from Sunday into Monday
   expect keep_to_timetables(baker, each(ColdRest.all), lateness, [255; 7]) >= 5
 }
 
+test "so can one whose feeding was rounded, and whose mix falls between steps" {
+  set_time_limit(120s)
+  baker = Baker { flour: 487, fed: (5, 1), reading: (0, 22), weigh_to: each(3, 5, 50) }
+  expect keep_to_timetables(baker, :shaped, [128; 7], [255; 7]) >= 4
+}
+
 // Some of a bake, done with no regard for the starter, the dough, the diary or the waits. Returns
 // the steps and the time of the replan.
 fn do_carelessly(baker: Baker, cold_rest: ColdRest, seed: u64) -> (List<Step>, Minute) {

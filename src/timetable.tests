@@ -2,7 +2,7 @@ import ./bakers { Baker }
 import ./clock { day }
 import ./planner
 import ./printout { Entry, Window, table_row, number_before, rest_of_line }
-import ./recipe { Jarful }
+import ./recipe { Feeding, Jarful, Recipe }
 import ./rehearsal
 import ./request { Request }
 import ./samples { Lateness, example_with, having_done, pick }
@@ -74,7 +74,35 @@ fn expect_weights(baker: Baker, text: Str) {
 
   starter_grams = seed_grams + fed.0 + fed.1
   expect number_before(" g of the fed starter", mix) == starter_grams
-  expect baker.flour * number_before("% starter", text) / 100 == starter_grams
+  share = number_before("% starter", text)
+  if baker.weigh_to is some(step) {
+    expect rounded_feedings(baker, step).has([seed_grams, fed.0, fed.1])
+    expect -baker.flour < 2 * (share * baker.flour - 100 * starter_grams) <= baker.flour
+  } else {
+    expect baker.flour * share / 100 == starter_grams
+  }
+}
+
+// The old starter, flour and water of each feeding that the search tries.
+fn rounded_feedings(baker: Baker, step: Int) -> List<List<Int>> {
+  recipe = Recipe { flour: baker.flour, water: baker.water(), salt: baker.salt, loaves: 1 }
+  usual = Feeding { seed: 1, flour: baker.fed.0, water: baker.fed.1 }
+  var feedings = List<List<Int>>()
+  for share in [5, 10, 15, 20, 25, 30, 40] {
+    for dilution in [3, 5, 11, 21] {
+      exact = recipe.weigh(share, dilution, usual) else continue
+      weights = [exact.seed.grams(), exact.feed.flour, exact.feed.water]
+      feedings.push(weights.map(grams => nearest_reading(grams, step)))
+    }
+  }
+
+  feedings
+}
+
+fn nearest_reading(grams: Int, step: Int) -> Int {
+  var reading = step
+  while (reading + step - grams).abs() <= (reading - grams).abs() { reading += step }
+  reading
 }
 
 fn expect_bread(baker: Baker, plan: Plan, text: Str, lateness: Lateness) {
@@ -129,6 +157,19 @@ test "so does one with odd weights and three loads, from Sunday into Monday" {
   cold_rest = each(ColdRest.all)
   plan = planner.plans(baker.request(), [cold_rest])[0]
   expect_faithful(baker, cold_rest, plan, [255, 0, 255, 0, 255, 0, 255])
+}
+
+test "so does one whose recipe can't be weighed in their scale's steps" {
+  baker = Baker { flour: 487, fed: (5, 3), reading: (0, 22), weigh_to: each(1, 5, 7, 50) }
+  plan = planner.plans(baker.request(), [:shaped])[0]
+  expect_faithful(baker, :shaped, plan, [255, 0, 255, 0, 255, 0, 255])
+}
+
+test "the list of other plans shows the rounded starter's share, with halves up" {
+  baker = Baker { flour: 400, reading: (0, 22), weigh_to: 50 }
+  found = planner.plans(baker.request(), [:shaped])
+  expect found[0].batch.weights.starter_grams() == 150
+  expect alternatives(found).contains("  shaped  38% starter, ")
 }
 
 // A plan for water at 12C used to say 54F, which is warmer by enough to overproof this loaf.
