@@ -5,7 +5,7 @@ import ./search { Obstacle }
 import ./unattended
 
 pub fn explain(request: Request, obstacle: Obstacle) -> Text {
-  if not request.done.has(:feed) { return obstacle.advice }
+  if not request.done.has(:feed) { return fresh_advice(request, obstacle) }
   if request.ready.to <= request.start { return "`ready` has passed, so check `start`." }
   limit = unattended.overproofs_at(request) else return replan_advice(obstacle)
   advice = if limit <= request.start {
@@ -15,6 +15,14 @@ pub fn explain(request: Request, obstacle: Obstacle) -> Text {
   }
 
   "{advice} Left where it is, the dough passes 100% proof at {clock.show(limit)}."
+}
+
+fn fresh_advice(request: Request, obstacle: Obstacle) -> Text {
+  if obstacle is :unweighable and request.weigh_to is some(step) {
+    return "The recipe has too little flour or water to build a starter in steps of {step} g."
+  }
+
+  obstacle.advice
 }
 
 // It's too late to begin sooner. Nor is a warmer or a colder spot suggested, since changing the

@@ -19,6 +19,14 @@ fn refusal_of(request: Request) -> Text {
   panic("there's a plan")
 }
 
+test "the step is named only if it leaves no feeding to try" {
+  small: List<(Str, Str)> = [("1000g", "100g"), ("720g", "70g"), ("salt 20g", "salt 2g")]
+  expect planner.plans(request_at("Fri 18:00", "weigh to 5g", small), [:shaped]) succeeds
+  expect refusal_of(request_at("Fri 18:00", "weigh to 50g", small))
+    == "The recipe has too little flour or water to build a starter in steps of 50 g."
+  expect refusal_of(request_at("Sun 09:30", "weigh to 50g")) == Obstacle.no_ripe_starter.advice
+}
+
 test "each way for a replan to fail has its own advice" {
   (request, beginning) = each(
     (request_at("Sat 08:00", mixed + "busy Sun"), "You aren't free for long enough"),
