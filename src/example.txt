@@ -5,6 +5,10 @@ salt 20g
 loaves 2
 oven holds 1
 
+# To round the feeding to your scale's steps, from 1g to 50g, add a line like
+# this. The mix gets exactly what's left of the recipe.
+# weigh to 5g
+
 # One timed rise. The feeding is starter:flour:water, by weight.
 starter doubled in 6h at 22C fed 1:2:2
 

@@ -307,6 +307,10 @@ test "`weigh to` rounds the weights, and the forecast and the share follow them"
   })
 }
 
+test "the example's `weigh to` comment works as a line" {
+  expect request_file.parse(request_file.example.replace("# weigh", "weigh")).weigh_to == 5
+}
+
 // The added lines begin on line 18.
 fn oddly_fed(lines: Str) -> Text {
   replan(

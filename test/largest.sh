@@ -17,6 +17,11 @@ END
 grep -q 'ready to cut Sun' out
 grep -Eq '^Total +1000000 g +1000000 g$' out
 
+# The totals stay exact with a step that doesn't divide them.
+echo 'weigh to 49g' >> bake.txt
+"$PROGRAM" bake.txt --cold-rest skip > out
+grep -Eq '^Total +1000000 g +1000000 g$' out
+
 # Replans a week that's nearly all free. No plan fits, so every five-minute mark is tried.
 cat > bake.txt <<END
 flour 1000000g
