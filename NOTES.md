@@ -1,7 +1,7 @@
 # Notes
 
 ## Open questions about the spec
-- With `weigh to`, may the totals miss the recipe so that the mix can be rounded? The ticket asks for a rounded mix, but doesn't lift rule 3 or SPEC.md's exact totals. After a feeding of 15 g, 70 g and 70 g, a recipe with 1000 g of flour has 922 g left, and 920 g would make its total 998 g. We keep rule 3, so the mix gets exactly what's left, in a replan too, even if that isn't a whole number of steps or is less than one.
+None.
 
 ## Rules that must always hold
 1. I'm never asked to do anything while I'm busy or asleep, wherever in its window I start it.
@@ -39,5 +39,7 @@
 - Folds that aren't done are dropped if the dough is shaped, is chilled, or has risen by 35% at `start`. A single `did fold` is the first fold.
 - A done task shows its time, its title and `(done)`. The summary shows the starter's share to the nearest percent, halves up, and the water to the nearest degree, though the forecast uses both as they were given.
 - If the usual search finds no replan with some kind of cold rest, every five-minute mark is tried for each task that's left.
-- If `ready` ends at or before `start`, it exits with 1 and says to check `start`.
-- A refusal never advises an earlier `start` or a warmer or colder spot, and a dough that's overproofed by `start` is said to be so, whatever else stands in the way. If the dough is mixed and `ready` hasn't passed, it ends with the first five-minute mark at which the dough is overproofed if it's left where it is, unless that's over a week after `start`.
+- If `ready` ends at or before `start`, it exits with 1 and says only to check `start`, even of an overproofed dough.
+- Otherwise a dough that's overproofed by `start` is said to be so, whatever else stands in the way.
+- A refusal never advises an earlier `start` or a warmer or colder spot.
+- If the dough is mixed, a refusal ends with the first five-minute mark at which the dough is overproofed if it's left where it is, unless that's over a week after `start`.
