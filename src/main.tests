@@ -343,3 +343,23 @@ test "a bad step or a second `weigh to` exits with 2, and names the line" with s
       == refusal(2, "line 19: there's already a `weigh` line")
   })
 }
+
+// The cases of the ticket about five ways that a replan lets a baker down.
+const usual_mix = """
+  did feed Fri 21:10 with 40g starter 80g flour 80g water
+  did mix Sat 07:30 with water at 24C
+  """
+
+fn before_the_market(lines: Str, fridge: Str = "4C") -> Text {
+  busy = "busy Sat 11:30-15:00\nbusy Sat 19:30-22:00"
+  replan(1, "Sat 11:25", "Sun 10:00-13:00", "{busy}\n{usual_mix}\n{lines}", fridge)
+}
+
+test "a dough that overproofs next Saturday isn't said to have done so today" with scenarios {
+  input = before_the_market("did shape Sat 11:00\ndid chill Sat 11:20")
+  with_tool(() => {
+    outcome = run_command("", input: input)
+    expect outcome.exit_code == 1 and outcome.stdout == ""
+    expect outcome.stderr.ends_with(" 100% proof at Sat 00:30, which is 157 h after `start`.\n")
+  })
+}
