@@ -1,5 +1,7 @@
-import ./clock { week }
+import ./bakers { FridgeCelsius }
+import ./clock { Minute, Minutes, day, hour, week }
 import ./planner
+import ./printout { number_before, rest_of_line }
 import ./samples { at, example_with }
 import ./schedule { ColdRest }
 
@@ -66,4 +68,54 @@ test "that time is left out if it's over a week after `start`" {
     request = request_at(clock.show(limit - early), chilled, cold)
     expect explain(request, :no_time_to_bake).contains("Left where it is") == is_given
   }
+}
+
+// It's chilled on Saturday, and the bread isn't due until Friday evening.
+fn chilled_until(start: Minute, fridge: FridgeCelsius) -> Request {
+  changes = [("fridge 4C", "fridge {fridge}C"[..]), ("Sun 10:00-13:00", "Fri 20:00-21:00")]
+  request_at(clock.show(start), chilled, copy changes)
+}
+
+// The time that a baker takes a refusal to mean. Unless they're told otherwise, it's within a day.
+fn understood_limit(text: Str, start: Minute) -> Minute {
+  earliest = if text.contains("already overproofed") {
+    start - week + 1
+  } else if text.ends_with(" h after `start`.") {
+    start + number_before(" h after", text) * hour - hour / 2
+  } else {
+    start + 1
+  }
+
+  limit = printout.window(rest_of_line("100% proof at ", text)[..9], earliest).first
+  if text.contains(" h after") {
+    expect limit - earliest < hour and limit - start >= day
+  } else {
+    expect limit - start < day
+  }
+
+  limit
+}
+
+type Wait = Minutes where 0 <= it <= 6 * day
+
+test "the time of overproofing can't be taken for another day's" (
+  wait: Wait,
+  fridge: FridgeCelsius,
+  obstacle: Obstacle,
+) {
+  request = chilled_until(at("Sat 17:00") + wait, fridge)
+  limit = unattended.overproofs_at(request) else return
+  expect understood_limit(explain(request, obstacle), request.start) == limit
+}
+
+test "from a day ahead it's given in hours too, with halves up" {
+  (ahead, ending) = each(
+    (day - 1, "."),
+    (day, ", which is 24 h after `start`."),
+    (day + 29, ", which is 24 h after `start`."),
+    (day + 30, ", which is 25 h after `start`."),
+  )
+  limit = unattended.overproofs_at(chilled_until(at("Sat 17:00"), 4)) else panic("it overproofs")
+  text = explain(chilled_until(limit - ahead, 4), :overproofs)
+  expect text.ends_with("{clock.show(limit)}{ending}")
 }

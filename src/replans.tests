@@ -284,7 +284,9 @@ fn expect_deserved(baker: Baker, cold_rest: ColdRest, steps: [Step], now: Minute
   for mark in steps[1].at / 5 * 5..=now + clock.week by 5 {
     bench.wait_until(mark)
     if bench.dough.proof > 100 * percent {
-      expect text.ends_with(" Left where it is, the dough passes 100% proof at {clock.show(mark)}.")
+      ahead = ", which is {(mark - now + 30) / 60} h after `start`"
+      time = clock.show(mark) + if mark - now >= 24 * hour { ahead } else { "" }
+      expect text.ends_with(" Left where it is, the dough passes 100% proof at {time}.")
       return
     }
 
