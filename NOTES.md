@@ -12,6 +12,7 @@ None.
 6. What I've done is never moved, changed or asked for again, and the forecast is for the dough that I really made.
 7. If I've kept to a timetable, and replan after the feeding and before its next window closes with nothing else changed, I still get a plan.
 8. With `weigh to`, the old starter that I'm told to weigh is always a whole number of steps, and at least one.
+9. A time of overproofing that's a day or more ahead always says how far ahead it is.
 
 ## Other rules that a user would notice
 - A recipe's flour and water include what's in the starter.
@@ -42,4 +43,4 @@ None.
 - If `ready` ends at or before `start`, it exits with 1 and says only to check `start`, even of an overproofed dough.
 - Otherwise a dough that's overproofed by `start` is said to be so, whatever else stands in the way.
 - A refusal never advises an earlier `start` or a warmer or colder spot.
-- If the dough is mixed, a refusal ends with the first five-minute mark at which the dough is overproofed if it's left where it is, unless that's over a week after `start`.
+- If the dough is mixed, a refusal ends with the first five-minute mark at which the dough is overproofed if it's left where it is, unless that's over a week after `start`. From 24 hours after `start` on, it adds how many hours that is, to the nearest, halves up.

@@ -63,6 +63,9 @@ pub fn show(at: Minute) -> Text {
   "{day_names[at.floor_mod(week) / day].first_bytes(3)} {show_time(at)}"
 }
 
+// To the nearest hour, with halves rounded up.
+pub fn show_hours(length: Minutes) -> Text { "{(length + hour / 2) / hour} h" }
+
 pub fn show_range(first: Minute, last: Minute) -> Text {
   if first == last { show(first) } else { "{show(first)}-{show_time(last)}" }
 }

@@ -1,5 +1,5 @@
 // Tells the baker why no plan fits, and what they can still do about it.
-import ./clock
+import ./clock { Minute, day }
 import ./request { Request }
 import ./search { Obstacle }
 import ./unattended
@@ -14,7 +14,13 @@ pub fn explain(request: Request, obstacle: Obstacle) -> Text {
     replan_advice(obstacle)
   }
 
-  "{advice} Left where it is, the dough passes 100% proof at {clock.show(limit)}."
+  "{advice} Left where it is, the dough passes 100% proof at {when(limit, request.start)}."
+}
+
+// A weekday alone could be taken for one that has gone by.
+fn when(at: Minute, start: Minute) -> Text {
+  if at - start < day { return clock.show(at) }
+  "{clock.show(at)}, which is {clock.show_hours(at - start)} after `start`"
 }
 
 fn fresh_advice(request: Request, obstacle: Obstacle) -> Text {

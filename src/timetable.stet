@@ -1,6 +1,6 @@
 // Words a plan for the baker.
 import unicode
-import ./clock { hour }
+import ./clock { show_hours }
 import ./dough { percent }
 import ./plan { Plan }
 import ./schedule { Task, minutes_per_load, preheat_minutes }
@@ -30,8 +30,9 @@ fn summary(plan: Plan) -> Text {
   times = plan.windows.middle()
   cold_rest = match method.cold_rest {
     :skip => "no cold rest"
-    :shaped => "{hours(times.bake + preheat_minutes - times.chill)} in the fridge after shaping"
-    :bulk => "{hours(times.shape - times.chill)} in the fridge before shaping"
+    :shaped =>
+      "{show_hours(times.bake + preheat_minutes - times.chill)} in the fridge after shaping"
+    :bulk => "{show_hours(times.shape - times.chill)} in the fridge before shaping"
   }
 
   "{share(plan)}% starter, water at {plan.request.scale.show(method.water)}, {cold_rest}"
@@ -44,8 +45,6 @@ fn share(plan: Plan) -> Int {
   flour = plan.request.recipe.flour
   (200 * plan.batch.weights.starter_grams() + flour) / (2 * flour)
 }
-
-fn hours(minutes: Int) -> Text { "{(minutes + hour / 2) / hour} h" }
 
 fn tasks(plan: Plan) -> Text {
   claim before instructions(_, task) { not plan.request.done.has(task) }
@@ -108,7 +107,7 @@ fn baking_instructions(plan: Plan) -> List<Text> {
     lines.push("keep each loaf in the fridge until it goes in")
   }
 
-  lines + ["let the bread cool for {hours(Task.bake.wait)}"]
+  lines + ["let the bread cool for {show_hours(Task.bake.wait)}"]
 }
 
 fn outlook(plan: Plan) -> Text {

@@ -1,5 +1,5 @@
 import ./bakers { Baker }
-import ./clock { day }
+import ./clock { day, hour }
 import ./planner
 import ./printout { Entry, Window, table_row, number_before, rest_of_line }
 import ./recipe { Feeding, Jarful, Recipe }
