@@ -70,3 +70,31 @@ did feed Fri 17:20 with 20g starter 20g flour 20g water
 END
 
 expect_answer 0 '6% starter, water at 24C, 72 h in the fridge after shaping'
+
+# Whichever cold rests fit, and whichever nearly do, the answer comes in time.
+for loaves in 6 10 14; do
+  for kitchen in 14C 20C; do
+    for fridge in 3C 12C; do
+      for ready in Fri Sun; do
+        cat > bake.txt <<END
+flour $((500 * loaves))g
+water $((360 * loaves))g
+salt $((10 * loaves))g
+loaves $loaves
+oven holds 1
+starter doubled in 10h at 22C fed 1:2:2
+kitchen $kitchen
+fridge $fridge
+start Wed 10:00
+ready $ready
+did feed Wed 10:00 with $((20 * loaves))g starter $((40 * loaves))g flour $((40 * loaves))g water
+END
+
+        case "$loaves $kitchen $fridge $ready" in
+          *"20C 12C Sun" | "14 14C "*" Fri") expect_answer 1 'would overproof' ;;
+          *) expect_answer 0 "$loaves loaves, ready to cut" ;;
+        esac
+      done
+    done
+  done
+done
