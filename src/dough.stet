@@ -128,3 +128,37 @@ pub fn hindmost(a: Dough, b: Dough) -> Dough {
     gas: min(a.gas, b.gas),
   }
 }
+
+// Limits on several doughs, gas included, so that they can be followed as one.
+pub data Spread { slowest: Dough, fastest: Dough }
+
+pub fn Spread.of(dough: Dough) -> Spread { Spread { slowest: dough, fastest: dough } }
+
+pub fn Spread.holds(self, dough: Dough) -> Bool {
+  hindmost(@slowest, dough) == @slowest and furthest(@fastest, dough) == @fastest
+}
+
+pub fn Spread.join(self, other: Spread) -> Spread {
+  Spread { slowest: hindmost(@slowest, other.slowest), fastest: furthest(@fastest, other.fastest) }
+}
+
+pub fn Spread.shaped(self) -> Spread {
+  claim every dough: Dough {
+    if @holds(dough) { result.holds(dough.shaped()) }
+  }
+
+  Spread { slowest: @slowest.shaped(), fastest: @fastest.shaped() }
+}
+
+// The least gas is left by the slowest dough's yeast with the fastest one's leak.
+pub fn Spread.step(self, lump: Lump, air: Temperature) -> Spread {
+  Spread {
+    slowest: Dough { ..@slowest.step(lump, air), gas: @slowest.gas_leaking_as(@fastest, lump) },
+    fastest: Dough { ..@fastest.step(lump, air), gas: @fastest.gas_leaking_as(@slowest, lump) },
+  }
+}
+
+fn Dough.gas_leaking_as(self, other: Dough, lump: Lump) -> Level {
+  activity = part(@yeast, yeast_pace(lump.vigor, @temperature))
+  Dough { ..other, gas: @gas }.gas_after(activity, yeast_pace(lump.vigor, other.temperature))
+}

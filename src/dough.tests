@@ -47,3 +47,23 @@ test "a step never undoes fermentation, or passes the air's temperature" (
   expect next.proof >= dough.proof and next.yeast >= dough.yeast and next.acid >= dough.acid
   expect min(dough.temperature, air) <= next.temperature <= max(dough.temperature, air)
 }
+
+test "a spread of one dough steps just as the dough does" (
+  dough: Dough,
+  lump: Lump,
+  air: Temperature,
+) {
+  expect Spread.of(dough).step(lump, air) == Spread.of(dough.step(lump, air))
+}
+
+test "a spread holds its doughs while one peaks and sinks, and the other overtakes its gas" {
+  var early = fresh.after(12, 24), late = fresh
+  var spread = Spread.of(early).join(Spread.of(late))
+  for _ in 0..14 * 60 / step_minutes {
+    (early, late) = (early.step(loaf, 24 * degree), late.step(loaf, 24 * degree))
+    spread = spread.step(loaf, 24 * degree)
+    expect spread.holds(early) and spread.holds(late)
+  }
+
+  expect late.gas > early.gas and not spread.holds(fresh)
+}

@@ -40,3 +40,47 @@ pub proof fn step_is_monotonic(
   part_is_monotonic(a.yeast, b.yeast, yeast_a, yeast_b)
   part_is_monotonic(a.acid, b.acid, acid_a, acid_b)
 }
+
+// More yeast and less wear leave more gas.
+proof fn gas_is_monotonic(a: Dough, a_leak: Dough, b: Dough, b_leak: Dough, lump: Lump) {
+  require a.is_no_further_than(b), a.gas <= b.gas, b_leak.is_no_further_than(a_leak)
+  claim a.gas_leaking_as(a_leak, lump) <= b.gas_leaking_as(b_leak, lump)
+
+  (slow, fast) = (yeast_pace(lump.vigor, a.temperature), yeast_pace(lump.vigor, b.temperature))
+  (a_rate, b_rate) =
+    (yeast_pace(lump.vigor, a_leak.temperature), yeast_pace(lump.vigor, b_leak.temperature))
+  pace_is_monotonic(lump.vigor, a.temperature, b.temperature)
+  pace_is_monotonic(lump.vigor, b_leak.temperature, a_leak.temperature)
+  part_is_monotonic(a.yeast, b.yeast, slow, fast)
+
+  (a_wear, b_wear) = (a_leak.proof * a_leak.proof / whole, b_leak.proof * b_leak.proof / whole)
+  product_is_monotonic(b_leak.proof, a_leak.proof, b_leak.proof, a_leak.proof)
+  product_is_monotonic(b_wear, a_wear, b_rate, a_rate)
+  product_is_monotonic(
+    a.gas,
+    b.gas,
+    whole - min(a_wear * a_rate / whole / 4, whole),
+    whole - min(b_wear * b_rate / whole / 4, whole),
+  )
+}
+
+proof fn product_is_monotonic(a: Int, b: Int, x: Int, y: Int) {
+  require 0 <= a <= b, 0 <= x <= y
+  claim a * x / whole <= b * y / whole
+}
+
+// A dough stays inside its spread, and proofs by at least as much as the slowest does.
+pub proof fn spread_keeps_hold(spread: Spread, dough: Dough, lump: Lump, air: Temperature) {
+  require spread.holds(dough)
+  claim spread.step(lump, air).holds(dough.step(lump, air))
+  claim dough.step(lump, air).is_overproofed()
+    or dough.step(lump, air).proof - dough.proof
+      >= spread.step(lump, air).slowest.proof - spread.slowest.proof
+
+  (slowest, fastest) = (spread.slowest, spread.fastest)
+  step_is_monotonic(slowest, dough, lump, air, air)
+  step_is_monotonic(Dough { ..slowest, proof: dough.proof }, dough, lump, air, air)
+  step_is_monotonic(dough, fastest, lump, air, air)
+  gas_is_monotonic(slowest, fastest, dough, dough, lump)
+  gas_is_monotonic(dough, dough, fastest, slowest, lump)
+}
