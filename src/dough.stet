@@ -138,6 +138,8 @@ pub fn Spread.holds(self, dough: Dough) -> Bool {
   hindmost(@slowest, dough) == @slowest and furthest(@fastest, dough) == @fastest
 }
 
+pub spec fn Spread.covers(self, other: Spread) -> Bool { @join(other) == self }
+
 pub fn Spread.join(self, other: Spread) -> Spread {
   Spread { slowest: hindmost(@slowest, other.slowest), fastest: furthest(@fastest, other.fastest) }
 }

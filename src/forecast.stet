@@ -2,12 +2,12 @@
 import ./clock { Minute }
 import ./done { Done }
 import ./dough {
-  Dough, Fraction, Lump, Temperature, blend, furthest, hindmost, part, percent, whole,
+  Dough, Fraction, Lump, Spread, Temperature, blend, furthest, hindmost, part, percent, whole,
 }
 import ./kitchen { Kitchen, step_of }
 import ./recipe { Build, Weights }
 import ./request { Request }
-import ./schedule { ColdRest, Routine, Times, Windows, minutes_per_load, preheat_minutes }
+import ./schedule { ColdRest, Routine, Task, Times, Windows, minutes_per_load, preheat_minutes }
 import ./starter
 
 part proofs/forecast
@@ -128,6 +128,16 @@ fn Batch.step_dough(self, dough: Dough, times: Times, step: Int) -> Dough {
   handled.step(if step < shaping { @bulk } else { @loaf }, air)
 }
 
+// Steps doughs that are where the mix, the shaping or the chilling left them.
+pub fn Batch.step_after(self, task: Task, spread: Spread, step: Int) -> Spread {
+  lump = if @is_shaped_after(task) { @loaf } else { @bulk }
+  spread.step(lump, @kitchen.air(step, task is :chill))
+}
+
+fn Batch.is_shaped_after(self, task: Task) -> Bool {
+  task is :shape or (task is :chill and @routine.cold_rest is :shaped)
+}
+
 // Whether that's the dough which `dough_at` gives.
 pub spec fn Batch.predicts(self, dough: Dough, times: Times, at: Minute) -> Bool {
   times.mix <= at <= Int.max_value() and dough == @loaf_by(times, step_of(at))
@@ -223,7 +233,7 @@ pub fn Batch.forecast(self, times: Times) -> Forecast {
 
 pub fn is_ready_to_shape(dough: Dough) -> Bool { dough.gas >= 35 * percent }
 
-const least_proof = 65 * percent
+pub const least_proof = 65 * percent
 
 // A loaf has to have fermented enough, and to have risen again since it was shaped.
 pub fn is_ready_to_bake(loaf: Dough, at_shaping: Dough) -> Bool {

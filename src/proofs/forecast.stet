@@ -37,7 +37,7 @@ spec fn Batch.worst_loaf_by(self, windows: Windows, mixed: Step, now: Step) -> D
 }
 
 // A proof's integers have no limit, and the code's do.
-type Step = Int where Int.min_value() <= it <= Int.max_value()
+pub type Step = Int where Int.min_value() <= it <= Int.max_value()
 
 proof fn jar_is_covered(batch: Batch, windows: Windows, fed: Step, now: Step) {
   require step_of(windows.earliest.feed) <= fed <= step_of(windows.latest.feed), fed <= now
@@ -194,6 +194,61 @@ pub proof fn only_the_past_counts(batch: Batch, a: Times, b: Times, now: Step) {
   decreases now - step_of(a.mix)
 
   if now > step_of(a.mix) { only_the_past_counts(batch, a, b, now - 1) }
+}
+
+// Why a spread keeps hold of a dough from one task to the next.
+
+// The tasks that move the dough are in order, and none comes between this one and `at`.
+pub spec fn Batch.rests(self, times: Times, task: Task, at: Minute) -> Bool {
+  (mix, shape, chill) = (times.mix, times.shape, times.chill)
+  mix < shape and times.at(task) <= at and match (@routine.cold_rest, task) {
+    (:skip, :mix) => at <= shape
+    (:skip, :shape) => true
+    (:shaped, :mix) => at <= shape < chill
+    (:shaped, :shape) => at <= chill
+    (:shaped, :chill) => shape < chill
+    (:bulk, :mix) => at <= chill < shape
+    (:bulk, :chill) => mix < chill and at <= shape
+    (:bulk, :shape) => true
+    else => false
+  }
+}
+
+// `loaf_by` gives the dough just before it's shaped, and this just after, if the task shaped it.
+pub spec fn Batch.loaf_after(self, task: Task, times: Times, now: Step) -> Dough {
+  loaf = @loaf_by(times, now)
+  if @is_shaped_after(task) and now == step_of(times.shape) { loaf.shaped() } else { loaf }
+}
+
+pub proof fn step_after_keeps_hold(
+  batch: Batch,
+  task: Task,
+  times: Times,
+  at: Minute,
+  spread: Spread,
+  step: Step,
+) {
+  require batch.rests(times, task, at), step_of(times.at(task)) <= step < step_of(at)
+  require spread.holds(batch.loaf_after(task, times, step)), at <= Int.max_value()
+  claim batch.step_after(task, spread, step).holds(batch.loaf_after(task, times, step + 1))
+  claim batch.loaf_by(times, step + 1).is_overproofed()
+    or batch.loaf_by(times, step + 1).proof - batch.loaf_by(times, step).proof
+      >= batch.step_after(task, spread, step).slowest.proof - spread.slowest.proof
+
+  dough.spread_keeps_hold(
+    spread,
+    batch.loaf_after(task, times, step),
+    if batch.is_shaped_after(task) { batch.loaf } else { batch.bulk },
+    batch.kitchen.air(step, task is :chill),
+  )
+}
+
+pub proof fn loaf_only_proofs(batch: Batch, times: Times, now: Step, later: Step) {
+  require now <= later
+  claim batch.loaf_by(times, now).proof <= batch.loaf_by(times, later).proof
+  decreases later - now
+
+  if now < later { loaf_only_proofs(batch, times, now, later - 1) }
 }
 
 // Why a dough that's given up on is hopeless: the real one stays between the slowest and the
