@@ -13,6 +13,7 @@ None.
 7. If I've kept to a timetable, and replan after the feeding and before its next window closes with nothing else changed, I still get a plan.
 8. With `weigh to`, the old starter that I'm told to weigh is always a whole number of steps, and at least one.
 9. A time of overproofing that's a day or more ahead always says how far ahead it is.
+10. I never lose a plan for the sake of speed.
 
 ## Other rules that a user would notice
 - A recipe's flour and water include what's in the starter.
@@ -39,7 +40,7 @@ None.
 - A `--cold-rest` that the done tasks rule out exits with 2, even if `ready` has passed.
 - Folds that aren't done are dropped if the dough is shaped, is chilled, or has risen by 35% at `start`. A single `did fold` is the first fold.
 - A done task shows its time, its title and `(done)`. The summary shows the starter's share to the nearest percent, halves up, and the water to the nearest degree, though the forecast uses both as they were given.
-- If the usual search finds no replan with some kind of cold rest, every five-minute mark is tried for each task that's left.
+- If the usual search finds no replan with some kind of cold rest, every five-minute mark is tried for each task that's left. Even with many oven loads, the answer comes within ten seconds on four cores.
 - If `ready` ends at or before `start`, it exits with 1 and says only to check `start`, even of an overproofed dough.
 - Otherwise a dough that's overproofed by `start` is said to be so, whatever else stands in the way.
 - A refusal never advises an earlier `start` or a warmer or colder spot.

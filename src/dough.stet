@@ -119,7 +119,7 @@ pub fn furthest(a: Dough, b: Dough) -> Dough {
 }
 
 // A dough that's as far behind as each of two, in every way.
-pub fn hindmost(a: Dough, b: Dough) -> Dough {
+fn hindmost(a: Dough, b: Dough) -> Dough {
   Dough {
     temperature: min(a.temperature, b.temperature),
     yeast: min(a.yeast, b.yeast),

@@ -1,9 +1,7 @@
 // Follows one batch from the starter's feeding to the oven.
 import ./clock { Minute }
 import ./done { Done }
-import ./dough {
-  Dough, Fraction, Lump, Spread, Temperature, blend, furthest, hindmost, part, percent, whole,
-}
+import ./dough { Dough, Fraction, Lump, Spread, Temperature, blend, furthest, part, percent, whole }
 import ./kitchen { Kitchen, step_of }
 import ./recipe { Build, Weights }
 import ./request { Request }
@@ -305,71 +303,4 @@ fn Batch.worst_step(self, worst: Dough, windows: Windows, step: Int) -> Dough {
   largest = if step < step_of(windows.latest.shape) { @bulk } else { @loaf }
   smallest = if step < step_of(windows.earliest.shape) { @bulk } else { @loaf }
   furthest(worst.step(largest, air), worst.step(smallest, air))
-}
-
-// The opposite of `worst_step`: no choice of times leaves the dough further behind.
-fn Batch.slowest_step(self, slowest: Dough, windows: Windows, step: Int) -> Dough {
-  may_be_cold = @is_in_fridge(windows.earliest.chill, windows.latest.shape, step)
-  air = @kitchen.air(step, may_be_cold)
-  largest = if step < step_of(windows.latest.shape) { @bulk } else { @loaf }
-  smallest = if step < step_of(windows.earliest.shape) { @bulk } else { @loaf }
-  hindmost(slowest.step(largest, air), slowest.step(smallest, air))
-}
-
-// Takes the dough as it is at `from`. If this is true, it overproofs whichever times are picked.
-pub fn Batch.must_overproof(self, dough: Dough, windows: Windows, from: Minute) -> Bool {
-  claim every times: Times {
-    if result and windows.allow(times) and times.bake + @routine.gap(:bake) <= Int.max_value() {
-      @ferment(dough, times, from, @last_load(times)).is_overproofed()
-    }
-  } by {
-    first = step_of(@last_load(windows.earliest))
-    limits_hold(self, dough, windows, times, step_of(from), first)
-    dough_only_proofs(self, dough, times, step_of(from), first, step_of(@last_load(times)))
-  }
-
-  var slowest = dough
-  last = step_of(@last_load(windows.earliest))
-  for step in step_of(from)..last {
-    invariant slowest == @slowest_by(dough, windows, step_of(from), step)
-
-    if slowest.is_overproofed() {
-      proof slowest_only_proofs(self, dough, windows, step_of(from), step, last)
-      return true
-    }
-
-    slowest = @slowest_step(slowest, windows, step)
-  }
-
-  slowest.is_overproofed()
-}
-
-// And if this is, no choice of times has it proofed enough for the first load.
-pub fn Batch.must_underproof(self, dough: Dough, windows: Windows, from: Minute) -> Bool {
-  claim every times: Times {
-    if result and windows.allow(times) {
-      @ferment(dough, times, from, times.bake + preheat_minutes).proof < 65 * percent
-    }
-  } by {
-    last = step_of(windows.latest.bake + preheat_minutes)
-    limits_hold(self, dough, windows, times, step_of(from), last)
-    dough_only_proofs(
-      self,
-      dough,
-      times,
-      step_of(from),
-      step_of(times.bake + preheat_minutes),
-      last,
-    )
-  }
-
-  var fastest = dough
-  for step in step_of(from)..step_of(windows.latest.bake + preheat_minutes) {
-    invariant fastest == @fastest_by(dough, windows, step_of(from), step)
-
-    if fastest.proof >= least_proof { return false }
-    fastest = @worst_step(fastest, windows, step)
-  }
-
-  fastest.proof < least_proof
 }

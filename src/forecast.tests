@@ -76,30 +76,3 @@ test "with hour-long windows, the worst case is close to a real one" {
   windows = Windows { earliest: Times { ..classic_times, shape: at("Sat 16:00") }, latest }
   expect batch(classic).worst_case(windows).proof - batch(classic).proof() < 5 * percent
 }
-
-test "a dough is only given up on if the times in its windows overproof it, or underproof it" (
-  cold_rest: ColdRest,
-  water: Temperature,
-  widths: [u8; 7],
-  lateness: Lateness,
-) {
-  tried = batch(Method { ..classic, cold_rest, water })
-  chill = if cold_rest == :bulk { at("Sat 12:00") } else { classic_times.chill }
-  var windows = Windows.exactly(Times { ..classic_times, chill })
-  for task in [Task.shape, :chill, :bake] { windows.latest.at(task) += widths[Int(task)] }
-  mixed = tried.dough_at(classic_times, classic_times.mix)
-  forecast = tried.forecast(pick(windows, lateness))
-  expect forecast.last_load.is_overproofed()
-    or not tried.must_overproof(mixed, windows, classic_times.mix)
-  expect forecast.first_load.proof < 65 * percent
-    or not tried.must_underproof(mixed, windows, classic_times.mix)
-}
-
-test "with no choice of times, a dough is given up on just when its forecast is bad" {
-  (chill, is_under, is_over) =
-    each(("Sat 14:00", true, false), ("Sat 18:00", false, false), ("Sat 22:00", false, true))
-  windows = Windows.exactly(Times { ..classic_times, shape: at("Sat 13:00"), chill: at(chill) })
-  mixed = batch(classic).dough_at(classic_times, classic_times.mix)
-  expect batch(classic).must_underproof(mixed, windows, classic_times.mix) == is_under
-  expect batch(classic).must_overproof(mixed, windows, classic_times.mix) == is_over
-}

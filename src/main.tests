@@ -363,3 +363,29 @@ test "a dough that overproofs next Saturday isn't said to have done so today" wi
     expect outcome.stderr.ends_with(" 100% proof at Sat 00:30, which is 157 h after `start`.\n")
   })
 }
+
+const twelve_loads = """
+  flour 6000g
+  water 4320g
+  salt 120g
+  loaves 12
+  oven holds 1
+  starter doubled in 720m at 22C fed 1:2:2
+  kitchen 17C
+  fridge 4C
+  start Wed 10:00
+  ready Sun
+  asleep 23:00-07:00
+  did feed Wed 10:00 with 400g starter 400g flour 400g water
+  """
+
+const twelve_loads_replan: Str = embed "../test/replans/twelve_loads.out"
+
+test "twelve loads can wait in the fridge, and can't on the counter" with scenarios {
+  set_time_limit(300s)
+  with_tool(() => {
+    expect run_command("", input: twelve_loads) == CommandResult { stdout: twelve_loads_replan }
+    outcome = run_command("--cold-rest bulk", input: twelve_loads)
+    expect outcome.exit_code == 1 and outcome.stderr.contains("The dough would overproof")
+  })
+}

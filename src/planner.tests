@@ -1,7 +1,7 @@
 import ./bakers { Baker }
 import ./clock { day, hour, week }
 import ./request_file
-import ./samples { Lateness, example_with, pick }
+import ./samples { Lateness, at, example_with, pick }
 import ./schedule { Task, Times }
 import ./starter
 import ./textbook
@@ -355,4 +355,26 @@ test "a replan is found even if it barely fits" {
   request = request_file.parse(file)
   plan = plans(request, [:bulk])[0]
   expect plan.batch.forecast(plan.windows.middle()).is_good(request.done)
+}
+
+// Only the search of every mark finds these, and a starter that's a minute off can leave no plan.
+test "so is one with nine loads" {
+  (rise, cold_rest, mix, water) =
+    each(("595m", ColdRest.skip, "Wed 10:25", 12_000), ("655m", ColdRest.bulk, "Wed 07:40", 36_000))
+  request = request_file.parse("""
+    flour 4500g
+    water 3240g
+    salt 90g
+    loaves 9
+    oven holds 1
+    starter doubled in {rise} at 22C fed 1:2:2
+    kitchen 17C
+    fridge 0C
+    start Tue 15:46
+    ready Thu 20:13-20:18
+    asleep 23:00-07:00
+    did feed Tue 15:16 with 297g starter 450g flour 450g water
+    """)
+  plan = plans(request, [cold_rest])[0]
+  expect (plan.windows.earliest.mix, plan.batch.method.water) == (at(mix), water)
 }

@@ -11,7 +11,8 @@ import ./penalty
 import ./plan
 import ./recipe { Build, Dilution, Share }
 import ./request { Request }
-import ./schedule { ColdRest, Routine, Task, Times, Windows }
+import ./schedule { ColdRest, Routine, Task, Times }
+import ./sieve { Mark, Mix }
 import ./starter
 
 part proofs/search
@@ -80,9 +81,11 @@ fn search_within(request: Request, cold_rest: ColdRest, patience: Minutes, grid:
   }
 
   last_chances = openings.last_chances()
-  outcomes = parallel.map(mix_choices(openings, grid), mix => {
+  mixes = mix_choices(openings, grid)
+  hopeful = if grid is :every_mark { hopeful_marks(openings, mixes) } else { Set<Mark>() }
+  outcomes = parallel.map(mixes, mix => {
     folds = fold_choices(openings, routine, mix)
-    Attempt { request, openings, routine, patience, grid, last_chances, mix, folds }.run()
+    Attempt { request, openings, routine, patience, grid, hopeful, last_chances, mix, folds }.run()
   })
 
   var obstacle = Obstacle.unweighable
@@ -110,6 +113,32 @@ fn mix_choices(openings: Openings, grid: Grid) -> List<Minute> {
   }
 
   mixes
+}
+
+fn water_choices(request: Request) -> List<Temperature> {
+  if request.done.water is some(water) { return [water] }
+  waters.map(water => request.scale.as_shown(water))
+}
+
+// For a starter that's fed. Following each mark to the oven by itself would take minutes.
+fn hopeful_marks(openings: Openings, mixes: [Minute]) -> Set<Mark> {
+  (request, routine) = (openings.request, openings.routine)
+  var hopeful = Set<Mark>()
+  for water in water_choices(request) {
+    method = Method { build: none, water, cold_rest: routine.cold_rest }
+    batch = Batch.of(request, method) else continue
+    var possible = List<Mix>()
+    for at in mixes {
+      times = Times.all_at(at).with_done(request.done)
+      if not (request.done.has(:mix) or starter.is_ripe(batch.starter_at(times, at))) { continue }
+      soonest = fold_choices(openings, routine, at).first() else continue
+      possible.push(Mix { at, dough: batch.dough_at(times, at), rested: soonest.rested })
+    }
+
+    hopeful.extend(sieve.hopeful_marks(openings, batch, possible))
+  }
+
+  hopeful
 }
 
 // The dough can be shaped or chilled from `rested` on.
@@ -142,6 +171,7 @@ type Attempt {
   routine: Routine,
   patience: Minutes,
   grid: Grid,
+  hopeful: read Set<Mark>,  // It's empty unless every mark is tried.
   last_chances: Times,
   mix: Minute,
   folds: List<Folds>,
@@ -172,7 +202,7 @@ fn Attempt.run(self) -> Outcome {
 
     outcome.reach(:no_time_to_rise)
     soonest = @folds.first() else continue
-    for water in @water_choices() {
+    for water in water_choices(@request) {
       batch = Batch.of(@request, Method { ..fed.method, water })
         else panic("the water's temperature doesn't change the weights")
       mixed = Progress {
@@ -187,11 +217,6 @@ fn Attempt.run(self) -> Outcome {
   }
 
   outcome
-}
-
-fn Attempt.water_choices(self) -> List<Temperature> {
-  if @request.done.water is some(water) { return [water] }
-  waters.map(water => @request.scale.as_shown(water))
 }
 
 data Fed { method: Method, times: Times, jar: Dough }
@@ -334,7 +359,6 @@ fn Attempt.chances(
     return [Progress { ..progress, now: at, dough: then, next_task_from: at + @routine.gap(task) }]
   }
 
-  if @grid is :every_mark and @is_hopeless(batch, progress) { return [] }
   var chances = List<Progress>(), dough = progress.dough, now = progress.now
 
   // What the dough does after the task's last chance is no reason for a refusal.
@@ -352,7 +376,10 @@ fn Attempt.chances(
       break
     }
 
-    if not (is_ready(dough) and @openings.fit(task, at)) { continue }
+    if not (is_ready(dough) and @openings.fit(task, at) and @is_hopeful(batch, task, at)) {
+      continue
+    }
+
     is_much_the_same = @grid is :some_marks
       and chances.last() is some(previous)
       and now - previous.now < hour
@@ -367,22 +394,10 @@ fn Attempt.chances(
   chances
 }
 
-// Trying every mark would take minutes without this. It's never true if some way on would work.
-fn Attempt.is_hopeless(self, batch: Batch, progress: Progress) -> Bool {
-  var windows = Windows.exactly(progress.times)
-  var from = progress.next_task_from.round_up(step_minutes)
-  for task in @routine.tasks_left() {
-    if task is :first_fold | :second_fold or progress.times.at(task) != @request.ready.to {
-      continue
-    }
-
-    first = @openings.next(task, from) else return true
-    (windows.earliest.at(task), windows.latest.at(task)) = (first, @last_chances.at(task))
-    from = first + @routine.gap(task)
-  }
-
-  batch.must_underproof(progress.dough, windows, progress.now)
-    or batch.must_overproof(progress.dough, windows, progress.now)
+fn Attempt.is_hopeful(self, batch: Batch, task: Task, at: Minute) -> Bool {
+  @grid is :some_marks
+    or task is :bake
+    or @hopeful.has(Mark { mix: @mix, water: batch.method.water, task, at })
 }
 
 fn Attempt.keep_if_best(

@@ -250,113 +250,3 @@ pub proof fn loaf_only_proofs(batch: Batch, times: Times, now: Step, later: Step
 
   if now < later { loaf_only_proofs(batch, times, now, later - 1) }
 }
-
-// Why a dough that's given up on is hopeless: the real one stays between the slowest and the
-// fastest, and its proof only grows.
-
-spec fn Batch.slowest_by(self, start: Dough, windows: Windows, from: Step, now: Step) -> Dough {
-  decreases now - from
-
-  if now <= from { return start }
-  @slowest_step(@slowest_by(start, windows, from, now - 1), windows, now - 1)
-}
-
-spec fn Batch.fastest_by(self, start: Dough, windows: Windows, from: Step, now: Step) -> Dough {
-  decreases now - from
-
-  if now <= from { return start }
-  @worst_step(@fastest_by(start, windows, from, now - 1), windows, now - 1)
-}
-
-proof fn step_stays_ahead(
-  batch: Batch,
-  windows: Windows,
-  times: Times,
-  real: Dough,
-  slowest: Dough,
-  step: Step,
-) {
-  require windows.allow(times), slowest.is_no_further_than(real)
-  claim batch.slowest_step(slowest, windows, step)
-    .is_no_further_than(batch.step_dough(real, times, step))
-
-  shaping = step_of(times.shape)
-  dough.step_is_monotonic(
-    slowest,
-    if step == shaping { real.shaped() } else { real },
-    if step < shaping { batch.bulk } else { batch.loaf },
-    batch.kitchen.air(step, batch.is_in_fridge(windows.earliest.chill, windows.latest.shape, step)),
-    batch.kitchen.air(step, batch.is_in_fridge(times.chill, times.shape, step)),
-  )
-}
-
-proof fn limits_hold(
-  batch: Batch,
-  start: Dough,
-  windows: Windows,
-  times: Times,
-  from: Step,
-  now: Step,
-) {
-  require windows.allow(times)
-  claim batch.slowest_by(start, windows, from, now)
-    .is_no_further_than(batch.dough_by(start, times, from, now))
-  claim batch.dough_by(start, times, from, now)
-    .is_no_further_than(batch.fastest_by(start, windows, from, now))
-  decreases now - from
-
-  if now > from {
-    limits_hold(batch, start, windows, times, from, now - 1)
-    real = batch.dough_by(start, times, from, now - 1)
-    step_stays_ahead(
-      batch,
-      windows,
-      times,
-      real,
-      batch.slowest_by(start, windows, from, now - 1),
-      now - 1,
-    )
-    step_is_covered(
-      batch,
-      windows,
-      times,
-      real,
-      batch.fastest_by(start, windows, from, now - 1),
-      now - 1,
-    )
-  }
-}
-
-proof fn dough_only_proofs(
-  batch: Batch,
-  start: Dough,
-  times: Times,
-  from: Step,
-  now: Step,
-  later: Step,
-) {
-  require now <= max(later, from)
-  claim batch.dough_by(start, times, from, now).proof
-    <= batch.dough_by(start, times, from, later).proof
-  decreases later - now
-
-  if now < later { dough_only_proofs(batch, start, times, from, now, later - 1) }
-}
-
-proof fn slowest_only_proofs(
-  batch: Batch,
-  start: Dough,
-  windows: Windows,
-  from: Step,
-  now: Step,
-  later: Step,
-) {
-  require now <= later
-  claim batch.slowest_by(start, windows, from, now).proof
-    <= batch.slowest_by(start, windows, from, later).proof
-  decreases later - now
-
-  if now < later {
-    slowest_only_proofs(batch, start, windows, from, now, later - 1)
-  }
-}
