@@ -389,3 +389,53 @@ test "twelve loads can wait in the fridge, and can't on the counter" with scenar
     expect outcome.exit_code == 1 and outcome.stderr.contains("The dough would overproof")
   })
 }
+
+const spent_starter_replan: Str = embed "../test/replans/spent_starter.out"
+
+const spent_warning =
+  "The starter was past its peak at the mix, so the dough may rise more slowly than forecast."
+
+fn chilled_after_feeding_at(time: Str) -> Text {
+  replan(
+    1,
+    "Sat 16:00",
+    "Sun 10:00-12:00",
+    """
+      did mix Sat 07:30 with water at 24C
+      did shape Sat 14:45
+      did chill Sat 15:15
+      did feed {time} with 40g starter 80g flour 80g water
+      """,
+  )
+}
+
+test "a timetable warns of a starter that was past its peak, and of none that wasn't"
+    with scenarios {
+  unwarned = spent_starter_replan.replace("{spent_warning}\n", "").replace("Fri 19:00", "Fri 19:05")
+  with_tool(() => {
+    expect run_command("", input: chilled_after_feeding_at("Fri 19:00"))
+      == CommandResult { stdout: spent_starter_replan }
+    expect run_command("", input: chilled_after_feeding_at("Fri 19:05"))
+      == CommandResult { stdout: unwarned }
+  })
+}
+
+test "a refusal warns of it between its advice and the time of overproofing" with scenarios {
+  input = replan(
+    1,
+    "Sat 11:00",
+    "Sun 10:00-12:00",
+    """
+      busy Sat 11:00-23:00
+      did feed Mon 21:10 with 40g starter 80g flour 80g water
+      did mix Sat 07:30 with water at 24C
+      did fold Sat 09:00
+      did fold Sat 10:00
+      """,
+  )
+  with_tool(() => {
+    outcome = run_command("", input: input)
+    expect outcome.exit_code == 1 and outcome.stdout == ""
+    expect outcome.stderr.contains(" begin a new bake. {spent_warning} Left where it is, ")
+  })
+}
