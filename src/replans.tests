@@ -65,6 +65,14 @@ fn rehearse(baker: Baker, steps: [Step]) -> Bench {
   bench
 }
 
+const spent_warning =
+  "The starter was past its peak at the mix, so the dough may rise more slowly than forecast."
+
+fn was_spent(baker: Baker, steps: [Step]) -> Bool {
+  [feed, mix, ..] = steps else return false
+  rehearsal.ripen(baker, feed.instructions, feed.at, mix.at).proof > 200 * percent
+}
+
 fn titles_left(baker: Baker, cold_rest: ColdRest, steps: [Step], now: Minute) -> List<Text> {
   var titles: List<Text> = ["Mix"]
   drops_folds = steps.any(step => step.title is "Shape" | "Into the fridge")
@@ -95,6 +103,8 @@ fn expect_sound(
     window = Window { first: step.at, last: step.at }
     expect entries[i] == Entry { window, title: step.title, minutes: none, instructions: "" }
   }
+
+  expect text.lines()[2] == if was_spent(baker, steps) { spent_warning } else { "" }
 
   left = entries[steps.size..]
   expect left.map(entry => entry.title) == titles_left(baker, cold_rest, steps, now)
@@ -279,6 +289,9 @@ fn expect_deserved(baker: Baker, cold_rest: ColdRest, steps: [Step], now: Minute
   titles = titles_left(baker, cold_rest, steps, now)
   from = max(now, last.at + gap(last.title))
   expect not can_finish(baker, rehearse(baker, steps), titles, from, shaped_gas)
+
+  warnings = text.cut_text(" Left where it is").0
+  expect warnings.ends_with(". {spent_warning}") == was_spent(baker, steps)
 
   var bench = rehearse(baker, steps[..2])
   for mark in steps[1].at / 5 * 5..=now + clock.week by 5 {
