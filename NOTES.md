@@ -40,6 +40,7 @@ None.
 - A `--cold-rest` that the done tasks rule out exits with 2, even if `ready` has passed.
 - Folds that aren't done are dropped if the dough is shaped, is chilled, or has risen by 35% at `start`. A single `did fold` is the first fold.
 - A done task shows its time, its title and `(done)`. The summary shows the starter's share to the nearest percent, halves up, and the water to the nearest degree, though the forecast uses both as they were given.
+- If the mix is done, and the starter was past its peak then by the limit for a mix that's still to come, the timetable's third line says so. So does a refusal, after its advice, unless `ready` has passed.
 - If the usual search finds no replan with some kind of cold rest, every five-minute mark is tried for each task that's left. Even with many oven loads, the answer comes within ten seconds on four cores.
 - If `ready` ends at or before `start`, it exits with 1 and says only to check `start`, even of an overproofed dough.
 - Otherwise a dough that's overproofed by `start` is said to be so, whatever else stands in the way.

@@ -7,14 +7,19 @@ import ./unattended
 pub fn explain(request: Request, obstacle: Obstacle) -> Text {
   if not request.done.has(:feed) { return fresh_advice(request, obstacle) }
   if request.ready.to <= request.start { return "`ready` has passed, so check `start`." }
-  limit = unattended.overproofs_at(request) else return replan_advice(obstacle)
-  advice = if limit <= request.start {
+  limit = unattended.overproofs_at(request)
+  var text: Text = if limit is some(at) and at <= request.start {
     "The dough has already overproofed. Begin a new bake, without the `did` lines."
   } else {
     replan_advice(obstacle)
   }
 
-  "{advice} Left where it is, the dough passes 100% proof at {when(limit, request.start)}."
+  if unattended.starter_warning(request) is some(warning) { text.add(" {warning}") }
+  if limit is some(at) {
+    text.add(" Left where it is, the dough passes 100% proof at {when(at, request.start)}.")
+  }
+
+  text
 }
 
 // A weekday alone could be taken for one that has gone by.

@@ -119,3 +119,11 @@ test "from a day ahead it's given in hours too, with halves up" {
   text = explain(chilled_until(limit - ahead, 4), :overproofs)
   expect text.ends_with("{clock.show(limit)}{ending}")
 }
+
+test "once `ready` has passed, a spent starter and an overproofed dough go unmentioned" {
+  lines = mixed.replace("Fri 21:30", "Wed 21:30")
+  expect refusal_of(request_at("Sun 12:59", lines)).starts_with(
+    "The dough has already overproofed. Begin a new bake, without the `did` lines. The starter was past"
+  )
+  expect refusal_of(request_at("Sun 13:00", lines)) == "`ready` has passed, so check `start`."
+}

@@ -4,6 +4,7 @@ import ./clock { show_hours }
 import ./dough { percent }
 import ./plan { Plan }
 import ./schedule { Task, minutes_per_load, preheat_minutes }
+import ./unattended
 
 pub fn show(plan: Plan) -> Text {
   [headline(plan), tasks(plan), outlook(plan), totals(plan)].join("\n")
@@ -22,7 +23,10 @@ fn headline(plan: Plan) -> Text {
   until_cool = plan.batch.routine.gap(:bake)
   ready =
     clock.show_range(plan.windows.earliest.bake + until_cool, plan.windows.latest.bake + until_cool)
-  "{plan.request.recipe.loaves.with_noun("loaf", "loaves")}, ready to cut {ready}\n{summary(plan)}\n"
+  loaves = plan.request.recipe.loaves.with_noun("loaf", "loaves")
+  var text = "{loaves}, ready to cut {ready}\n{summary(plan)}\n"
+  if unattended.starter_warning(plan.request) is some(warning) { text.add("{warning}\n") }
+  text
 }
 
 fn summary(plan: Plan) -> Text {

@@ -4,6 +4,7 @@ import ./dough { step_minutes }
 import ./forecast { Batch, Method, is_ready_to_shape }
 import ./request { Request }
 import ./schedule { ColdRest, Times }
+import ./starter
 
 // The tasks that aren't done are put off until a week after `start`.
 fn left_alone(request: Request) -> (Batch, Times)? {
@@ -18,6 +19,13 @@ fn left_alone(request: Request) -> (Batch, Times)? {
 pub fn has_risen(request: Request) -> Bool {
   (batch, times) = left_alone(request) else return false
   is_ready_to_shape(batch.dough_at(times, request.start))
+}
+
+// The model doesn't weaken a spent starter, so the baker has to be told.
+pub fn starter_warning(request: Request) -> Str? {
+  (batch, times) = try left_alone(request)
+  if not starter.is_past_its_peak(batch.starter_at(times, times.mix)) { return none }
+  "The starter was past its peak at the mix, so the dough may rise more slowly than forecast."
 }
 
 // The first five-minute mark at which it's overproofed, unless that's over a week after `start`.
