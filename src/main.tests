@@ -439,3 +439,14 @@ test "a refusal warns of it between its advice and the time of overproofing" wit
     expect outcome.stderr.contains(" begin a new bake. {spent_warning} Left where it is, ")
   })
 }
+
+test "a dough that was chilled too soon is said to need the counter" with scenarios {
+  input = before_the_market("did chill Sat 11:20", fridge: "3C")
+  with_tool(() => {
+    outcome = run_command("", input: input)
+    expect outcome.exit_code == 1 and outcome.stdout == ""
+    expect outcome.stderr.contains(
+      " or free some hours. It would rise faster on the counter, but no plan covers that, so you'd have to watch it."
+    )
+  })
+}
