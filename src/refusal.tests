@@ -127,3 +127,22 @@ test "once `ready` has passed, a spent starter and an overproofed dough go unmen
   )
   expect refusal_of(request_at("Sun 13:00", lines)) == "`ready` has passed, so check `start`."
 }
+
+test "the counter is suggested only for a dough that's short of its rise in the fridge" {
+  (start, lines, is_short) = each(
+    ("Sat 11:25", "did chill Sat 11:20", true),
+    ("Sat 15:05", "did chill Sat 15:00", false),
+    // It has reached its rise in the fridge since.
+    ("Sat 13:05", "did chill Sat 13:00", true),
+    ("Sun 09:00", "did chill Sat 13:00", false),
+    ("Sat 15:35", "did shape Sat 15:00\ndid chill Sat 15:30", true),
+    ("Sun 09:00", "did shape Sat 15:00\ndid chill Sat 15:30", false),
+    // These are on the counter already.
+    ("Sat 11:25", "", false),
+    ("Sat 11:25", "did shape Sat 11:00", false),
+    ("Sat 11:25", "did chill Sat 10:00\ndid shape Sat 11:00", false),
+  )
+  obstacle = each(Obstacle.all)
+  text = explain(request_at(start, mixed + lines), obstacle)
+  expect text.contains("counter") == (is_short and obstacle == :no_time_to_rise)
+}

@@ -73,6 +73,16 @@ fn was_spent(baker: Baker, steps: [Step]) -> Bool {
   rehearsal.ripen(baker, feed.instructions, feed.at, mix.at).proof > 200 * percent
 }
 
+const counter_advice =
+  "It would rise faster on the counter, but no plan covers that, so you'd have to watch it."
+
+fn is_short_in_the_fridge(baker: Baker, steps: [Step], now: Minute) -> Bool {
+  dough = rehearse(baker, steps).dough_at(now)
+  is_shaped = steps.any(step => step.title == "Shape")
+  steps[steps.size - 1].title == "Into the fridge"
+    and if is_shaped { dough.proof < 65 * percent } else { dough.gas < 35 * percent }
+}
+
 fn titles_left(baker: Baker, cold_rest: ColdRest, steps: [Step], now: Minute) -> List<Text> {
   var titles: List<Text> = ["Mix"]
   drops_folds = steps.any(step => step.title is "Shape" | "Into the fridge")
@@ -292,6 +302,10 @@ fn expect_deserved(baker: Baker, cold_rest: ColdRest, steps: [Step], now: Minute
 
   warnings = text.cut_text(" Left where it is").0
   expect warnings.ends_with(". {spent_warning}") == was_spent(baker, steps)
+  advice = warnings.trim_suffix(" {spent_warning}")
+  needs_counter = text.starts_with("There isn't time") and is_short_in_the_fridge(baker, steps, now)
+  expect advice.ends_with(". {counter_advice}") == needs_counter
+  expect text.contains("counter") == needs_counter
 
   var bench = rehearse(baker, steps[..2])
   for mark in steps[1].at / 5 * 5..=now + clock.week by 5 {
