@@ -44,5 +44,5 @@ None.
 - If the usual search finds no replan with some kind of cold rest, every five-minute mark is tried for each task that's left. Even with many oven loads, the answer comes within ten seconds on four cores.
 - If `ready` ends at or before `start`, it exits with 1 and says only to check `start`, even of an overproofed dough.
 - Otherwise a dough that's overproofed by `start` is said to be so, whatever else stands in the way.
-- A refusal never advises an earlier `start` or a warmer or colder spot.
+- A refusal never advises an earlier `start`, and suggests another spot in one case only. If there isn't time to rise, and at `start` the dough is in the fridge, unshaped and risen by under 35% or shaped and under 65% proofed, it adds that the dough would rise faster on the counter. That comes just after the advice, and before any warning about the starter.
 - If the dough is mixed, a refusal ends with the first five-minute mark at which the dough is overproofed if it's left where it is, unless that's over a week after `start`. From 24 hours after `start` on, it adds how many hours that is, to the nearest, halves up.

@@ -10,6 +10,8 @@ pub fn explain(request: Request, obstacle: Obstacle) -> Text {
   limit = unattended.overproofs_at(request)
   var text: Text = if limit is some(at) and at <= request.start {
     "The dough has already overproofed. Begin a new bake, without the `did` lines."
+  } else if obstacle is :no_time_to_rise and unattended.is_short_in_the_fridge(request) {
+    "{replan_advice(obstacle)} {counter_advice}"
   } else {
     replan_advice(obstacle)
   }
@@ -44,3 +46,7 @@ table replan_advice(obstacle: Obstacle) -> Str {
   :no_time_to_rise                 => "There isn't time for the dough to rise and for the tasks that are left. Try a later `ready`, or free some hours."
   :overproofs                      => "The dough would overproof before it could be baked. Free some hours, bring `ready` forward, or begin a new bake."
 }
+
+// The one exception. More time is little help to a dough that was chilled too soon.
+const counter_advice =
+  "It would rise faster on the counter, but no plan covers that, so you'd have to watch it."

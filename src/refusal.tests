@@ -135,8 +135,8 @@ test "the counter is suggested only for a dough that's short of its rise in the 
     // It has reached its rise in the fridge since.
     ("Sat 13:05", "did chill Sat 13:00", true),
     ("Sun 09:00", "did chill Sat 13:00", false),
-    ("Sat 15:35", "did shape Sat 15:00\ndid chill Sat 15:30", true),
-    ("Sun 09:00", "did shape Sat 15:00\ndid chill Sat 15:30", false),
+    ("Sat 16:05", "did shape Sat 15:00\ndid chill Sat 16:00", true),
+    ("Sun 09:00", "did shape Sat 15:00\ndid chill Sat 16:00", false),
     // These are on the counter already.
     ("Sat 11:25", "", false),
     ("Sat 11:25", "did shape Sat 11:00", false),

@@ -1,7 +1,7 @@
 // What a mixed dough does if the baker does nothing more to it.
 import ./clock { Minute, week }
 import ./dough { step_minutes }
-import ./forecast { Batch, Method, is_ready_to_shape }
+import ./forecast { Batch, Method, is_ready_to_shape, least_proof }
 import ./request { Request }
 import ./schedule { ColdRest, Times }
 import ./starter
@@ -19,6 +19,17 @@ fn left_alone(request: Request) -> (Batch, Times)? {
 pub fn has_risen(request: Request) -> Bool {
   (batch, times) = left_alone(request) else return false
   is_ready_to_shape(batch.dough_at(times, request.start))
+}
+
+// Whether it's in the fridge at `start`, and hasn't yet risen enough for its next task.
+pub fn is_short_in_the_fridge(request: Request) -> Bool {
+  (batch, times) = left_alone(request) else return false
+  dough = batch.dough_at(times, request.start)
+  match (request.done.at(:chill), request.done.at(:shape)) {
+    (none, _) => false
+    (some(_), none) => not is_ready_to_shape(dough)
+    (some(chill), some(shape)) => shape < chill and dough.proof < least_proof
+  }
 }
 
 // The model doesn't weaken a spent starter, so the baker has to be told.
