@@ -450,3 +450,19 @@ test "a dough that was chilled too soon is said to need the counter" with scenar
     )
   })
 }
+
+const late_fold_replan: Str = embed "../test/replans/late_fold.out"
+
+test "a fold that comes after the dough has risen may be skipped" with scenarios {
+  busy = """
+    busy Sat 11:30-15:00
+    busy Sat 15:15-15:45
+    busy Sat 16:05-16:45
+    busy Sat 17:05-23:00
+    """
+  input = replan(1, "Sat 11:25", "Sun 10:00-12:00", "{busy}\n{usual_mix}")
+  with_tool(() => {
+    expect run_command("--cold-rest shaped", input: input)
+      == CommandResult { stdout: late_fold_replan }
+  })
+}
