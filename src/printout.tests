@@ -4,6 +4,8 @@ import ./clock { Minute, Minutes, day, hour, week }
 
 pub data Window { first: Minute, last: Minute }
 
+pub fn Window.middle(self) -> Minute { (@first + @last) / 2 }
+
 // A task's line, and the lines that are indented under it. One that's done has no length.
 pub data Entry { window: Window, title: Text, minutes: Minutes?, instructions: Text }
 

@@ -2,9 +2,9 @@
 // forecast.stet, so it mustn't use a Batch or a Request.
 import ./bakers { Baker }
 import ./clock { Minute, day, hour }
-import ./dough { Dough, Lump, Temperature, Vigor, blend, degree, part, whole }
+import ./dough { Dough, Lump, Temperature, Vigor, blend, degree, part, percent, whole }
 import ./kitchen { Kitchen, Reading }
-import ./printout { number_before, rest_of_line }
+import ./printout { Entry, number_before, rest_of_line }
 import ./recipe { Feeding }
 import ./schedule { Times }
 import ./starter { TimedRise }
@@ -107,4 +107,15 @@ fn vigor_of(baker: Baker) -> Vigor {
   feeding = Feeding { seed: 1, flour: baker.fed.0, water: baker.fed.1 }
   rise = TimedRise { length: baker.rise * hour, temperature: 23 * degree, feeding }
   rise.calibrate()?.vigor else panic("that's a believable rise")
+}
+
+// A fold says that it may be skipped just if the dough has risen by the middle of its window. Takes
+// the bench as it is at the mix, with the feeding and the mix in the middle of theirs.
+pub fn Bench.expect_safe_folds(self, entries: [Entry]) {
+  for entry in entries {
+    if entry.title is not "Stretch and fold" | "Fold again" or entry.minutes is none { continue }
+    has_risen = @dough_at(entry.window.middle()).gas >= 35 * percent
+    note = " skip this if the dough has already risen by 35%"
+    expect entry.instructions == if has_risen { note } else { "" }
+  }
 }

@@ -118,6 +118,8 @@ fn expect_sound(
 
   left = entries[steps.size..]
   expect left.map(entry => entry.title) == titles_left(baker, cold_rest, steps, now)
+  midway = steps + left.map(entry => Step { ..follow(entry, 0), at: entry.window.middle() })
+  rehearse(baker, midway[..2]).expect_safe_folds(left)
   for landing in [[0; 7], lateness, [255; 7]] {
     rest = List.filled_by(left.size, i => follow(left[i], landing[i]))
     baker.expect_to_manage(List.filled_by(left.size, i => (rest[i].at, left[i].length())))

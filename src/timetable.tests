@@ -3,7 +3,7 @@ import ./clock { day, hour }
 import ./planner
 import ./printout { Entry, Window, table_row, number_before, rest_of_line }
 import ./recipe { Feeding, Jarful, Recipe }
-import ./rehearsal
+import ./rehearsal { Bench }
 import ./request { Request }
 import ./samples { Lateness, example_with, having_done, pick }
 import ./schedule { ColdRest }
@@ -121,8 +121,12 @@ fn expect_faithful(baker: Baker, cold_rest: ColdRest, plan: Plan, lateness: Late
     expect_bread(baker, plan, text, landing)
   }
 
-  // The windows and the lengths are exactly the plan's.
   entries = printout.entries(text, baker.start)
+  [feed, mix, ..] = entries else panic("there are too few tasks")
+  Bench(baker, feed.instructions, feed.window.middle(), mix.instructions, mix.window.middle())
+    .expect_safe_folds(entries)
+
+  // The windows and the lengths are exactly the plan's.
   for i, task in plan.batch.routine.tasks() {
     expect entries[i].window
       == Window { first: plan.windows.earliest.at(task), last: plan.windows.latest.at(task) }
@@ -163,6 +167,21 @@ test "so does one whose recipe can't be weighed in their scale's steps" {
   baker = Baker { flour: 487, fed: (5, 3), reading: (0, 22), weigh_to: each(1, 5, 7, 50) }
   plan = planner.plans(baker.request(), [:shaped])[0]
   expect_faithful(baker, :shaped, plan, [255, 0, 255, 0, 255, 0, 255])
+}
+
+test "so does one who's called away after the mix, and may find the dough risen" {
+  (hours_out, late_folds) = each((3, 0), (4, 1), (5, 2))
+  baker = Baker {
+    reading: (0, 22),
+    start: 4 * day + 22 * hour,
+    notice: 20 * hour,
+    patience: hour,
+    outings: [(9 * hour + 30, hours_out * hour), none],
+  }
+
+  plan = planner.plans(baker.request(), [:skip])[0]
+  expect_faithful(baker, :skip, plan, [128; 7])
+  expect show(plan).count("skip this") == late_folds
 }
 
 test "the list of other plans shows the rounded starter's share, with halves up" {
