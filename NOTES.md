@@ -29,6 +29,7 @@ None.
 - A refusal blames overproofing only if there's time for every task with a dough that overproofs. If the dough can't be ready by its last chance, it says that instead.
 - The starter has doubled and isn't past its peak at the mix, the dough has risen by 35% before shaping, and a loaf is at least 65% proofed and has regained some gas before it's baked. A mix or a shaping that's done is exempt.
 - Of the safe plans, it prefers wide windows, a loaf that's about 82% proofed, and ordinary amounts of starter and warmth. Windows stop at two hours for feeding and baking, half an hour for folds and an hour for the rest. A plan is offered however narrow its windows are.
+- A fold that's still to come says to skip it if the dough has already risen by 35%, if the forecast has it risen that far with every task in the middle of its window. That changes no times.
 
 ### Weighing in steps
 - Each feeding is worked out in whole grams and then rounded. It isn't tried unless each row of the totals has a gram of flour and of water, both before and after that. If that leaves no feeding, the refusal names the step.

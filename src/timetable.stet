@@ -2,6 +2,7 @@
 import unicode
 import ./clock { show_hours }
 import ./dough { percent }
+import ./forecast { is_ready_to_shape }
 import ./plan { Plan }
 import ./schedule { Task, minutes_per_load, preheat_minutes }
 import ./unattended
@@ -86,10 +87,18 @@ fn instructions(plan: Plan, task: Task) -> List<Text> {
       "all {weights.starter_grams()} g of the fed starter, {weights.mix.flour} g flour, {recipe.salt} g salt,",
       "{weights.mix.water} g water at {plan.request.scale.show(plan.batch.method.water)}",
     ]
-    :first_fold | :second_fold | :chill => []
+    :first_fold | :second_fold => folding_instructions(plan, task)
+    :chill => []
     :shape => shaping_instructions(plan)
     :bake => baking_instructions(plan)
   }
+}
+
+// Folding a dough that has risen would knock the gas out.
+fn folding_instructions(plan: Plan, fold: Task) -> List<Text> {
+  times = plan.windows.middle()
+  has_risen = is_ready_to_shape(plan.batch.dough_at(times, times.at(fold)))
+  if has_risen { ["skip this if the dough has already risen by 35%"] } else { [] }
 }
 
 fn shaping_instructions(plan: Plan) -> List<Text> {
