@@ -71,6 +71,26 @@ END
 
 expect_answer 0 '6% starter, water at 24C, 72 h in the fridge after shaping'
 
+# This one only just overproofs, at almost any times. With a starter that's a minute slower, it fits.
+cat > bake.txt <<END
+flour 1000g
+water 720g
+salt 20g
+loaves 12
+oven holds 1
+starter doubled in 684m at 22C fed 1:2:2
+kitchen 16C
+fridge 2C
+start Sun 01:20
+ready Thu
+did feed Sun 00:50 with 66g starter 20g flour 20g water
+END
+
+expect_answer 1 'would overproof' --cold-rest bulk
+sed 's/684m/685m/' bake.txt > slower.txt
+mv slower.txt bake.txt
+expect_answer 0 '12 loaves, ready to cut Thu 05:40' --cold-rest bulk
+
 # Whichever cold rests fit, and whichever nearly do, the answer comes in time.
 for loaves in 6 10 14; do
   for kitchen in 14C 20C; do
