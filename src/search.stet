@@ -82,7 +82,7 @@ fn search_within(request: Request, cold_rest: ColdRest, patience: Minutes, grid:
 
   last_chances = openings.last_chances()
   mixes = mix_choices(openings, grid)
-  hopeful = if grid is :every_mark { hopeful_marks(openings, mixes) } else { Set<Mark>() }
+  hopeful = if grid is :every_mark { hopeful_marks(openings, mixes) } else { none }
   outcomes = parallel.map(mixes, mix => {
     folds = fold_choices(openings, routine, mix)
     Attempt { request, openings, routine, patience, grid, hopeful, last_chances, mix, folds }.run()
@@ -120,25 +120,23 @@ fn water_choices(request: Request) -> List<Temperature> {
   waters.map(water => request.scale.as_shown(water))
 }
 
-// For a starter that's fed. Following each mark to the oven by itself would take minutes.
-fn hopeful_marks(openings: Openings, mixes: [Minute]) -> Set<Mark> {
-  (request, routine) = (openings.request, openings.routine)
-  var hopeful = Set<Mark>()
-  for water in water_choices(request) {
-    method = Method { build: none, water, cold_rest: routine.cold_rest }
-    batch = Batch.of(request, method) else continue
-    var possible = List<Mix>()
-    for at in mixes {
-      times = Times.all_at(at).with_done(request.done)
-      if not (request.done.has(:mix) or starter.is_ripe(batch.starter_at(times, at))) { continue }
-      soonest = fold_choices(openings, routine, at).first() else continue
-      possible.push(Mix { at, dough: batch.dough_at(times, at), rested: soonest.rested })
-    }
+// For a starter that's fed. Following each mark to the oven by itself would take minutes, unless
+// the dough is already shaped or chilled. Then it returns none, and all of them are tried.
+fn hopeful_marks(openings: Openings, mixes: [Minute]) -> Set<Mark>? {
+  (request, cold_rest) = (openings.request, openings.routine.cold_rest)
+  if request.done.is_past_folding() { return none }
+  batches = water_choices(request)
+    .filter_map(water => Batch.of(request, Method { build: none, water, cold_rest }))
+  doughs = parallel.map(batches, batch => mixes.filter_map(at => mix_at(openings, batch, at)))
+  Set.of(sieve.hopeful_marks(openings, try batches.first(), doughs))
+}
 
-    hopeful.extend(sieve.hopeful_marks(openings, batch, possible))
-  }
-
-  hopeful
+fn mix_at(openings: Openings, batch: Batch, at: Minute) -> Mix? {
+  done = openings.request.done
+  times = Times.all_at(at).with_done(done)
+  if not (done.has(:mix) or starter.is_ripe(batch.starter_at(times, at))) { return none }
+  soonest = try fold_choices(openings, openings.routine, at).first()
+  Mix { at, water: batch.method.water, dough: batch.dough_at(times, at), rested: soonest.rested }
 }
 
 // The dough can be shaped or chilled from `rested` on.
@@ -171,7 +169,7 @@ type Attempt {
   routine: Routine,
   patience: Minutes,
   grid: Grid,
-  hopeful: read Set<Mark>,  // It's empty unless every mark is tried.
+  hopeful: read Set<Mark>?,  // If it's given, no other marks are tried for shaping or chilling.
   last_chances: Times,
   mix: Minute,
   folds: List<Folds>,
@@ -395,9 +393,8 @@ fn Attempt.chances(
 }
 
 fn Attempt.is_hopeful(self, batch: Batch, task: Task, at: Minute) -> Bool {
-  @grid is :some_marks
-    or task is :bake
-    or @hopeful.has(Mark { mix: @mix, water: batch.method.water, task, at })
+  hopeful = @hopeful else return true
+  task is :bake or hopeful.has(Mark { mix: @mix, water: batch.method.water, task, at })
 }
 
 fn Attempt.keep_if_best(

@@ -9,18 +9,22 @@ import ./request { Request }
 import ./schedule { ColdRest }
 
 // A bake whose starter was fed at `start`, and is mixed at each mark for a while, ripe or not.
-data Trial { baker: Baker, cold_rest: ColdRest, water: Int, mixes: List<Minute> }
+data Trial { baker: Baker, cold_rest: ColdRest, waters: List<Int>, mixes: List<Minute> }
 
 fn Trial.sifted(self) -> Set<Mark> {
   feed = Deed.feed(Jarful { seed: 20, flour: 40, water: 40 })
   request = Request { ..@baker.request(), done: done.nothing.then(feed, @baker.start) }
-  method = Method { build: none, water: Temperature(@water * degree), cold_rest: @cold_rest }
-  batch = Batch.of(request, method) else panic("it can be weighed")
-  mixes = @mixes.map(at => {
-    Mix { at, dough: batch.dough_at(Times.all_at(at).with_done(request.done), at), rested: at + 90 }
+  batches = @waters.map(water => {
+    method = Method { build: none, water: Temperature(water * degree), cold_rest: @cold_rest }
+    Batch.of(request, method) else panic("it can be weighed")
   })
 
-  Set.of(hopeful_marks(Openings(request, batch.routine), batch, mixes))
+  mixes = batches.map(batch => @mixes.map(at => {
+    dough = batch.dough_at(Times.all_at(at).with_done(request.done), at)
+    Mix { at, water: batch.method.water, dough, rested: at + 90 }
+  }))
+
+  Set.of(hopeful_marks(Openings(request, batches[0].routine), batches[0], mixes))
 }
 
 // Tries each mark in turn, with the second version of the forecast.
@@ -33,15 +37,15 @@ fn Trial.tried(self) -> Set<Mark> {
 
   (baker, end) = (@baker, @baker.due() + @baker.patience)
   old_flour = (40 * baker.fed.0 + baker.fed.0 + baker.fed.1) / (2 * (baker.fed.0 + baker.fed.1))
-  mixing =
-    "{baker.flour - 40 - old_flour} g flour, {baker.water() - 60 + old_flour} g water at {@water}C"
+  mixing = "{baker.flour - 40 - old_flour} g flour, {baker.water() - 60 + old_flour} g water"
   open = Task.all.map(task => List.filled_by(end / 5, step => can_start(baker, task, 5 * step)))
   var marks = Set<Mark>()
-  for mix in @mixes {
-    bench = Bench(baker, "20 g starter, 40 g flour, 40 g water", baker.start, mixing, mix)
+  for (mix, water) in @mixes.flat_map(mix => @waters.map(water => (mix, water))) {
+    feeding = "20 g starter, 40 g flour, 40 g water"
+    bench = Bench(baker, feeding, baker.start, "{mixing} at {water}C", mix)
     for times in good_times(baker, open, bench, tasks, mix + 90, 0) {
       for i in 0..2 {
-        marks.add(Mark { mix, water: Temperature(@water * degree), task: tasks[i], at: times[i] })
+        marks.add(Mark { mix, water: Temperature(water * degree), task: tasks[i], at: times[i] })
       }
     }
   }
@@ -111,11 +115,11 @@ test "the sieve keeps just the marks that a plain search finds good" (
 
   baker = by_day(drawn.at_home(), cold_rest)
   mixes = List.filled_by(count, i => baker.start + 4 * hour + 5 * (delay + i))
-  trial = Trial { baker, cold_rest, water, mixes }
+  trial = Trial { baker, cold_rest, waters: [water], mixes }
   expect trial.sifted() == trial.tried()
 }
 
-test "and so it does on an ordinary day, with twenty mixes and one to five loads" {
+test "and so it does on an ordinary day, with two waters, twenty mixes and one to five loads" {
   set_time_limit(120s)
   cold_rest = each(ColdRest.all)
   var compared = 0
@@ -132,7 +136,7 @@ test "and so it does on an ordinary day, with twenty mixes and one to five loads
 
     baker = by_day(usual, cold_rest)
     mixes = List.filled_by(20, i => baker.start + 6 * hour + 5 * i)
-    trial = Trial { baker, cold_rest, water: 24, mixes }
+    trial = Trial { baker, cold_rest, waters: [24, 30], mixes }
     marks = trial.sifted()
     expect marks == trial.tried()
     if not marks.is_empty() { compared += 1 }
