@@ -30,17 +30,11 @@ pub fn Course.new(batch: Batch, task: Task, arrivals: [Arrival], until: Minute) 
 
   from = step_of(arrivals[0].at)
   var spreads: List<Spread> = [arrivals[0].spread]
-  for i, arrival in arrivals {
+  for arrival in arrivals {
     invariant is_unbroken(batch, task, from, spreads)
-    invariant every earlier in arrivals[..i] { takes_in(from, spreads, earlier) }
 
     index = step_of(arrival.at) - from
-    while spreads.size <= index {
-      invariant is_unbroken(batch, task, from, spreads)
-      invariant every earlier in arrivals[..i] { takes_in(from, spreads, earlier) }
-
-      add_step(batch, task, from, edit spreads)
-    }
+    while spreads.size <= index { add_step(batch, task, from, edit spreads) }
 
     if index != spreads.size - 1 { panic("the arrivals are in order") }
     spreads[index] = spreads[index].join(arrival.spread)
@@ -48,9 +42,6 @@ pub fn Course.new(batch: Batch, task: Task, arrivals: [Arrival], until: Minute) 
 
   while from + spreads.size <= step_of(until)
       and not spreads[spreads.size - 1].slowest.is_overproofed() {
-    invariant is_unbroken(batch, task, from, spreads)
-    invariant every arrival in arrivals { takes_in(from, spreads, arrival) }
-
     add_step(batch, task, from, edit spreads)
   }
 
@@ -89,8 +80,6 @@ pub fn Course.may_bake(self, bake: Minute, at_shaping: Dough) -> Bool {
         or @batch.dough_at(times, last_load).is_overproofed()
     }
   } by {
-    course_keeps_hold(self, times, last_load, step_of(bake + 45))
-    course_keeps_hold(self, times, last_load, step_of(last_load))
     loaf_keeps_pace(self, times, last_load, step_of(bake + 45), step_of(last_load))
     forecast.loaf_only_proofs(@batch, times, step_of(bake + 45), step_of(last_load))
   }

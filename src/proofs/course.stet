@@ -34,7 +34,6 @@ proof fn course_keeps_hold(course: Course, times: Times, at: Minute, now: Step) 
 
   if now > step_of(times.at(course.task)) {
     course_keeps_hold(course, times, at, now - 1)
-    forecast.loaf_only_proofs(course.batch, times, now - 1, now)
     if course.spreads.get(now - 1 - course.from) is some(before) {
       forecast.step_after_keeps_hold(course.batch, course.task, times, at, before, now - 1)
     }
@@ -55,7 +54,6 @@ proof fn loaf_keeps_pace(course: Course, times: Times, at: Minute, now: Step, la
   if now < later and course.spreads.get(later - 1 - course.from) is some(before) {
     loaf_keeps_pace(course, times, at, now, later - 1)
     course_keeps_hold(course, times, at, later - 1)
-    forecast.loaf_only_proofs(course.batch, times, later - 1, later)
     forecast.step_after_keeps_hold(course.batch, course.task, times, at, before, later - 1)
   }
 }

@@ -53,6 +53,7 @@ proof fn gas_is_monotonic(a: Dough, a_leak: Dough, b: Dough, b_leak: Dough, lump
   pace_is_monotonic(lump.vigor, b_leak.temperature, a_leak.temperature)
   part_is_monotonic(a.yeast, b.yeast, slow, fast)
 
+  // The leak grows with the wear and with the pace, and what's kept shrinks with the leak.
   (a_wear, b_wear) = (a_leak.proof * a_leak.proof / whole, b_leak.proof * b_leak.proof / whole)
   product_is_monotonic(b_leak.proof, a_leak.proof, b_leak.proof, a_leak.proof)
   product_is_monotonic(b_wear, a_wear, b_rate, a_rate)
@@ -78,7 +79,6 @@ pub proof fn spread_keeps_hold(spread: Spread, dough: Dough, lump: Lump, air: Te
       >= spread.step(lump, air).slowest.proof - spread.slowest.proof
 
   (slowest, fastest) = (spread.slowest, spread.fastest)
-  step_is_monotonic(slowest, dough, lump, air, air)
   step_is_monotonic(Dough { ..slowest, proof: dough.proof }, dough, lump, air, air)
   step_is_monotonic(dough, fastest, lump, air, air)
   gas_is_monotonic(slowest, fastest, dough, dough, lump)
