@@ -2,6 +2,13 @@
 import ./bakers { weekdays }
 import ./clock { Minute, Minutes, day, hour, week }
 
+// These are typed out here, so that a slip in the program's own words shows.
+pub const spent_warning =
+  "The starter was past its peak at the mix, so the dough may rise more slowly than forecast."
+
+pub const counter_advice =
+  "It would rise faster on the counter, but no plan covers that, so you'd have to watch it."
+
 pub data Window { first: Minute, last: Minute }
 
 pub fn Window.middle(self) -> Minute { (@first + @last) / 2 }

@@ -5,7 +5,7 @@ import ./bakers { Baker }
 import ./clock { Minute, Minutes, hour }
 import ./dough { percent }
 import ./planner
-import ./printout { Entry, Window, number_before, rest_of_line, table_row }
+import ./printout { Entry, Window, counter_advice, number_before, rest_of_line, spent_warning, table_row }
 import ./refusal
 import ./rehearsal { Bench }
 import ./request_file
@@ -65,16 +65,10 @@ fn rehearse(baker: Baker, steps: [Step]) -> Bench {
   bench
 }
 
-const spent_warning =
-  "The starter was past its peak at the mix, so the dough may rise more slowly than forecast."
-
 fn was_spent(baker: Baker, steps: [Step]) -> Bool {
   [feed, mix, ..] = steps else return false
   rehearsal.ripen(baker, feed.instructions, feed.at, mix.at).proof > 200 * percent
 }
-
-const counter_advice =
-  "It would rise faster on the counter, but no plan covers that, so you'd have to watch it."
 
 fn is_short_in_the_fridge(baker: Baker, steps: [Step], now: Minute) -> Bool {
   dough = rehearse(baker, steps).dough_at(now)
