@@ -132,6 +132,7 @@ test "a kitchen in Fahrenheit gets its water in Fahrenheit" with scenarios {
 // Replanning
 
 const chilled_replan: Str = embed "../test/replans/chilled.out"
+const fahrenheit_replan: Str = embed "../test/replans/fahrenheit.out"
 const fed_replan: Str = embed "../test/replans/fed.out"
 const mixed_replan: Str = embed "../test/replans/mixed.out"
 const late_fold_replan: Str = embed "../test/replans/late_fold.out"
@@ -141,6 +142,13 @@ const twelve_loads_replan: Str = embed "../test/replans/twelve_loads.out"
 test "tasks done while asleep or too soon are fact, and a missed fold is dropped" with scenarios {
   with_tool(() => {
     expect chilled_carelessly().run() == CommandResult { stdout: chilled_replan }
+  })
+}
+
+test "a replan in Fahrenheit shows the water as it was given" with scenarios {
+  bake = Bake { ..chilled_carelessly(water: "77F"), kitchen: ["68F"], fridge: "41F" }
+  with_tool(() => {
+    expect bake.run() == CommandResult { stdout: fahrenheit_replan }
   })
 }
 
@@ -212,6 +220,27 @@ test "twelve loads can wait in the fridge, and can't on the counter" with scenar
 }
 
 // Other plans, and the dough hour by hour
+
+const folded_replan: Str = embed "../test/replans/folded.out"
+const fed_hours: Str = embed "../test/replans/fed_hourly.out"
+
+test "a timetable ends with the other plans that fit" with scenarios {
+  bake = Bake {
+    ..before_the_market,
+    start: "Sat 10:30",
+    busy: ["Sat 19:30-22:00"],
+    did: folded_on_saturday(fed: "Fri 21:10"),
+  }
+
+  with_tool(() => { expect bake.run() == CommandResult { stdout: folded_replan } })
+}
+
+test "--hourly adds a table of the dough, and leaves the timetable as it is" with scenarios {
+  with_tool(() => {
+    expect busy_saturday().run("--cold-rest skip --hourly")
+      == CommandResult { stdout: "{fed_replan}\n{fed_hours}" }
+  })
+}
 
 test "--cold-rest prints the plan that was offered under that name" with scenarios {
   name = each("skip", "bulk")
@@ -338,6 +367,22 @@ test "if only an overproofed plan would fit, none is printed" with scenarios {
   })
 }
 
+test "a fresh plan with no fridge in a hot kitchen is told to keep it colder" with scenarios {
+  bake = Bake { doubles_in: "300m", kitchen: ["34C at 00:00"], start: "Fri 18:00" }
+  with_tool(() => {
+    expect bake.why_not("--cold-rest skip").ends_with(" Free some hours, or keep it colder.\n")
+  })
+}
+
+test "a recipe that's too small for the scale's steps is refused, and they're named"
+    with scenarios {
+  recipe = Recipe { flour: 90, water: 60, salt: 2, loaves: 1 }
+  bake = Bake { recipe, start: "Fri 18:00", weigh: ["to 50g"] }
+  with_tool(() => {
+    expect bake.why_not().ends_with(" to build a starter in steps of 50 g.\n")
+  })
+}
+
 test "a baker who's out for the rest of the day is told when the dough overproofs" with scenarios {
   with_tool(() => {
     expect out_all_day.why_not()
@@ -398,6 +443,15 @@ test "a mix with no feeding, or a feeding that takes all the water, exits with 2
   })
 }
 
+test "a third fold, or two tasks at the same time, exits with 2" with scenarios {
+  with_tool(() => {
+    expect out_all_day.then(["fold Sat 10:30"]).run()
+      == refusal(2, "line 18: there are already two `did fold` lines")
+    expect out_all_day.then(["shape Sat 10:00"]).run()
+      == refusal(2, "line 18: the `did` on line 17 has the same time")
+  })
+}
+
 test "a --cold-rest that the done tasks rule out exits with 2" with scenarios {
   bake = Bake {
     ..before_the_market,
@@ -408,5 +462,7 @@ test "a --cold-rest that the done tasks rule out exits with 2" with scenarios {
   with_tool(() => {
     expect bake.run("--cold-rest bulk") == refusal(2, "the `did` lines rule out `--cold-rest bulk`")
     expect bake.run("--cold-rest shaped").stdout.contains("Shape (done)")
+    expect chilled_carelessly().run("--cold-rest skip")
+      == refusal(2, "the `did` lines rule out `--cold-rest skip`")
   })
 }
