@@ -33,7 +33,7 @@ fn bakes_well(batch: Batch, times: Times) -> Bool {
 
 type Loads = Int where 1 <= it <= 16
 
-test "doughs are only given up on if none bakes well, and one alone is given up on just then" (
+test "loaves are only given up on if none bakes well, and a single loaf always is if it doesn't" (
   cold_rest: ColdRest,
   water: Temperature,
   loads: Loads,

@@ -12,7 +12,11 @@ test "Sunday night's sleep runs into every Monday morning" {
   expect diary.is_free(monday + 420, monday + 440)
 }
 
-test "agrees with marking off each blocked minute" (periods: List<(u8, u8)>, from: u8, length: u8) {
+test "a diary agrees with marking off each blocked minute" (
+  periods: List<(u8, u8)>,
+  from: u8,
+  length: u8,
+) {
   blocked = periods.map(((start, extra)) => Period { from: start, to: Int(start) + extra + 1 })
   var marked = Set<Int>()
   for period in blocked {

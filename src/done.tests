@@ -6,7 +6,7 @@ table Word | deed: Deed {
   chill    | :chill
 }
 
-// The ticket's rule: they're how the order begins, and folds alone may be missing.
+// Whether they're how a bake with that cold rest begins. Only folds may be missing.
 fn begins(cold_rest: ColdRest, words: [Word]) -> Bool {
   ending: List<Word> = match cold_rest {
     :skip => [:shape]
@@ -40,7 +40,7 @@ test "up to seven tasks are accepted only if an order begins so, and leave just 
   }
 }
 
-test "each task keeps its time, and no two can share one" {
+test "each done task keeps its time, and no two can share one" {
   done = in_turn([:feed, :mix, :fold, :chill, :shape]) else panic("that's the bulk order")
   expect Task.all.map(task => done.at(task)) == [0, 1, 2, none, 4, 3, none]
   expect nothing.then(Word.feed.deed, 5).then(Word.mix.deed, each(4, 5)) fails :too_soon

@@ -22,7 +22,7 @@ test "the mix's temperature is weighted by the heat that each part holds" {
   expect batch(classic, steady).dough_at(classic_times, classic_times.mix).temperature == 25_398
 }
 
-test "less starter, cooler water, more salt, a colder fridge and smaller loaves each slow it" {
+test "less starter, cooler water, more salt, a colder fridge and smaller loaves each slow a dough" {
   usual = batch(classic).proof()
   expect batch(Method { ..classic, build: Build { share: 10, dilution: 21 } }).proof() < usual
   expect batch(Method { ..classic, water: 18 * degree }).proof() < usual

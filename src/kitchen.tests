@@ -1,7 +1,9 @@
 const dawn = Reading { at: 4 * 60, temperature: 16_000 }
 const afternoon = Reading { at: 16 * 60, temperature: 22_000 }
 
-test "one reading holds all day" (step: Int) { expect Kitchen([dawn], 4000).air(step) == 16_000 }
+test "a kitchen's only reading holds all day" (step: Int) {
+  expect Kitchen([dawn], 4000).air(step) == 16_000
+}
 
 test "the room drifts between readings, in any order and across midnight" {
   kitchen = Kitchen(each([dawn, afternoon], [afternoon, dawn]), 4000)

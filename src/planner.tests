@@ -358,7 +358,7 @@ test "a replan is found even if it barely fits" {
 }
 
 // Only the search of every mark finds these, and a starter that's a minute off can leave no plan.
-test "so is one with nine loads" {
+test "a replan with nine oven loads is found even if it barely fits" {
   (rise, cold_rest, mix, water) =
     each(("595m", ColdRest.skip, "Wed 10:25", 12_000), ("655m", ColdRest.bulk, "Wed 07:40", 36_000))
   request = request_file.parse("""

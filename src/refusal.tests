@@ -21,7 +21,7 @@ fn refusal_of(request: Request) -> Text {
   panic("there's a plan")
 }
 
-test "the step is named only if it leaves no feeding to try" {
+test "the scale's step is named only if it leaves no feeding to try" {
   small: List<(Str, Str)> = [("1000g", "100g"), ("720g", "70g"), ("salt 20g", "salt 2g")]
   expect planner.plans(request_at("Fri 18:00", "weigh to 5g", small), [:shaped]) succeeds
   expect refusal_of(request_at("Fri 18:00", "weigh to 50g", small))
@@ -57,7 +57,7 @@ test "the time when the dough overproofs is given even if it has gone by" {
   expect explain(request, :overproofs).ends_with("passes 100% proof at Sat 20:30.")
 }
 
-test "that time is left out if it's over a week after `start`" {
+test "the time of overproofing is left out if it's over a week after `start`" {
   cold: List<(Str, Str)> = [("fridge 4C", "fridge 1C"), ("Sun 10:00-13:00", "Thu")]
   limit = unattended.overproofs_at(request_at("Thu 12:00", chilled, cold))
     else panic("it overproofs in the end")
@@ -108,7 +108,7 @@ test "the time of overproofing can't be taken for another day's" (
   expect understood_limit(explain(request, obstacle), request.start) == limit
 }
 
-test "from a day ahead it's given in hours too, with halves up" {
+test "from a day ahead, the time of overproofing is given in hours too, with halves up" {
   (ahead, ending) = each(
     (day - 1, "."),
     (day, ", which is 24 h after `start`."),

@@ -1,11 +1,13 @@
-// Replans for generated bakers, from the file to the printed words. They're judged by the ticket's
-// rules and by rehearsal.tests, with no look at a Plan.
+// Replans for generated bakers, from the file to the printed words. They're judged by the rules in
+// NOTES.md and by rehearsal.tests, with no look at a Plan.
 import random
 import ./bakers { Baker }
 import ./clock { Minute, Minutes, hour }
 import ./dough { percent }
 import ./planner
-import ./printout { Entry, Window, counter_advice, number_before, rest_of_line, spent_warning, table_row }
+import ./printout {
+  Entry, Window, counter_advice, number_before, rest_of_line, spent_warning, table_row,
+}
 import ./refusal
 import ./rehearsal { Bench }
 import ./request_file
@@ -192,7 +194,7 @@ test "a baker who keeps to a timetable can always replan" (
   for cold_rest in ColdRest.all { _ = keep_to_timetables(baker, cold_rest, lateness, delays) }
 }
 
-test "so can one who waits until each window is closing, from Sunday into Monday" {
+test "a baker can replan just as each window is closing, from Sunday into Monday" {
   set_time_limit(120s)
   baker = Baker {
     flour: 1237,
@@ -209,7 +211,7 @@ test "so can one who waits until each window is closing, from Sunday into Monday
   expect keep_to_timetables(baker, each(ColdRest.all), lateness, [255; 7]) >= 5
 }
 
-test "so can one whose feeding was rounded, and whose mix falls between steps" {
+test "a baker whose feeding was rounded can always replan, though the mix falls between steps" {
   set_time_limit(120s)
   baker = Baker { flour: 487, fed: (5, 1), reading: (0, 22), weigh_to: each(3, 5, 50) }
   expect keep_to_timetables(baker, :shaped, [128; 7], [255; 7]) >= 4

@@ -21,7 +21,7 @@ test "the example is read" {
   expect request.diary.blocked.size == 7 + 5 + 2
 }
 
-test "what's left out has a default" {
+test "a setting that's left out has a default" {
   request = parse(least)
   expect request.recipe.loaves == 1 and request.scale == :fahrenheit
   expect request.kitchen.air(0) == 20_000 and request.kitchen.air(0, in_fridge: true) == 4000
@@ -49,7 +49,7 @@ test "a blocked period that can't be read is never ignored" {
   expect parse(least + "busy {words}") fails :malformed(8, :busy)
 }
 
-test "each mistake is named" {
+test "each mistake in a file is named" {
   expect parse("# nothing") fails :missing(:flour)
   expect parse("\nyeast 7g") fails :unknown(2)
   expect parse("flour {each("0g", "1.5g", "-5g", "1kg", "1000001g")}") fails :malformed(1, :flour)

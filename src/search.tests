@@ -25,7 +25,7 @@ test "dough left through a warm day out gets little starter, and one mixed after
   expect drafts.first_where(draft => draft.times.mix == at("Sat 19:00"))?.method.build?.share == 40
 }
 
-test "with no draft, it says how far it got" {
+test "a search that finds no draft says how far it got" {
   (before, after, obstacle) = each(
     ("busy Sat 19:30-22:00", "busy Sun", Obstacle.no_time_to_bake),
     ("flour 1000g", "flour 10g", Obstacle.unweighable),

@@ -119,7 +119,7 @@ test "the sieve keeps just the marks that a plain search finds good" (
   expect trial.sifted() == trial.tried()
 }
 
-test "and so it does on an ordinary day, with two waters, twenty mixes and one to five loads" {
+test "the sieve agrees with a plain search on two waters, twenty mixes and one to five loads" {
   set_time_limit(120s)
   cold_rest = each(ColdRest.all)
   var compared = 0

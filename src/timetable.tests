@@ -147,7 +147,7 @@ test "a baker who follows the printed timetable keeps the rules" (
   expect_faithful(baker, cold_rest, found[0], lateness)
 }
 
-test "so does one with odd weights and three loads, from Sunday into Monday" {
+test "a timetable with odd weights and three loads keeps the rules, from Sunday into Monday" {
   baker = Baker {
     flour: 1237,
     loaves: 5,
@@ -163,13 +163,13 @@ test "so does one with odd weights and three loads, from Sunday into Monday" {
   expect_faithful(baker, cold_rest, plan, [255, 0, 255, 0, 255, 0, 255])
 }
 
-test "so does one whose recipe can't be weighed in their scale's steps" {
+test "a timetable keeps the rules if the recipe can't be weighed in the scale's steps" {
   baker = Baker { flour: 487, fed: (5, 3), reading: (0, 22), weigh_to: each(1, 5, 7, 50) }
   plan = planner.plans(baker.request(), [:shaped])[0]
   expect_faithful(baker, :shaped, plan, [255, 0, 255, 0, 255, 0, 255])
 }
 
-test "so does one who's called away after the mix, and may find the dough risen" {
+test "a baker who's called away after the mix may skip the folds that find the dough risen" {
   (hours_out, late_folds) = each((3, 0), (4, 1), (5, 2))
   baker = Baker {
     reading: (0, 22),
