@@ -1,3 +1,5 @@
+import ./chores
+
 table Word | deed: Deed {
   feed     | :feed(Jarful { seed: 40, flour: 80, water: 80 })
   mix      | :mix(24_000)
@@ -8,12 +10,7 @@ table Word | deed: Deed {
 
 // Whether they're how a bake with that cold rest begins. Only folds may be missing.
 fn begins(cold_rest: ColdRest, words: [Word]) -> Bool {
-  ending: List<Word> = match cold_rest {
-    :skip => [:shape]
-    :shaped => [:shape, :chill]
-    :bulk => [:chill, :shape]
-  }
-
+  ending = chores.after_folds(cold_rest).filter_map(task => Word.from_name(task.name))
   any folds in 0..=2 {
     ([Word.feed, :mix] + List.filled(folds, Word.fold) + ending).first_items(words.size) == words
   }

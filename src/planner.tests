@@ -1,4 +1,5 @@
 import ./bakers { Baker }
+import ./chores
 import ./clock { day, hour, week }
 import ./request_file
 import ./samples { Lateness, at, example_with, pick }
@@ -58,26 +59,13 @@ fn expect_to_suit(baker: Baker, cold_rest: ColdRest, plan: Plan, lateness: Laten
   expect weights.seed.water + weights.feed.water + weights.mix.water == baker.water()
 
   times = pick(plan.windows, lateness)
-  var work: List<(Int, Int)> = [
-    (times.feed, 10),
-    (times.mix, 20),
-    (times.first_fold, 5),
-    (times.second_fold, 5),
-  ]
-  if cold_rest == :bulk { work.push((times.chill, 5)) }
-  work.push((times.shape, 20))
-  if cold_rest == :shaped { work.push((times.chill, 5)) }
-  work.push((times.bake, 45 + 45 * baker.loads()))
-
+  work = chores.in_order(cold_rest).map(task => (times.at(task), chores.minutes(baker, task)))
   baker.expect_to_manage(work)
   expect plan.batch.forecast(times).is_good()
 }
 
 fn has_time_to_bake(baker: Baker) -> Bool {
-  minutes = 45 + 45 * baker.loads()
-  any at in baker.start.round_up(5)..baker.start + week by 5 {
-    baker.wants_bread_at(at + minutes + hour) and baker.is_free(at, minutes)
-  }
+  any at in baker.start.round_up(5)..baker.start + week by 5 { chores.can_start(baker, :bake, at) }
 }
 
 fn expect_to_deserve(baker: Baker, cold_rest: ColdRest, obstacle: Obstacle) {

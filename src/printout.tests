@@ -1,6 +1,8 @@
 // Reads a printed timetable as its baker would, knowing nothing of the plan behind it.
 import ./bakers { weekdays }
+import ./chores
 import ./clock { Minute, Minutes, day, hour, week }
+import ./schedule { Task }
 
 // These are typed out here, so that a slip in the program's own words shows.
 pub const spent_warning =
@@ -14,7 +16,7 @@ pub data Window { first: Minute, last: Minute }
 pub fn Window.middle(self) -> Minute { (@first + @last) / 2 }
 
 // A task's line, and the lines that are indented under it. One that's done has no length.
-pub data Entry { window: Window, title: Text, minutes: Minutes?, instructions: Text }
+pub data Entry { window: Window, task: Task, minutes: Minutes?, instructions: Text }
 
 pub fn entries(text: Str, start: Minute) -> List<Entry> {
   var found = List<Entry>()
@@ -23,9 +25,10 @@ pub fn entries(text: Str, start: Minute) -> List<Entry> {
       found[found.size - 1].instructions.add(" {line.trim()}")
     } else {
       (times, some(task)) = line.cut_text("  ") else panic("no task in {line}")
+      title = task.cut('(').0.trim()
       found.push(Entry {
         window: window(times, start),
-        title: task.cut('(').0.trim(),
+        task: Task.all.first_where(each => chores.title(each) == title) else panic("no {title}"),
         minutes: if task.ends_with(" (done)") { none } else { number_before(" min)", task) },
         instructions: "",
       })
@@ -35,7 +38,7 @@ pub fn entries(text: Str, start: Minute) -> List<Entry> {
   found
 }
 
-pub fn Entry.length(self) -> Minutes { @minutes else panic("{@title} is done") }
+pub fn Entry.length(self) -> Minutes { @minutes else panic("{@task} is done") }
 
 // Reads "Sat 07:00" or "Sat 23:30-00:15", as the next such time from `start` on.
 pub fn window(text: Str, start: Minute) -> Window {

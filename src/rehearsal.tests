@@ -1,12 +1,13 @@
 // Bakes a printed timetable in a baker's kitchen. It's a plain second version of
 // forecast.stet, so it mustn't use a Batch or a Request.
 import ./bakers { Baker }
+import ./chores
 import ./clock { Minute, day, hour }
 import ./dough { Dough, Lump, Temperature, Vigor, blend, degree, part, percent, whole }
 import ./kitchen { Kitchen, Reading }
 import ./printout { Entry, number_before, rest_of_line }
 import ./recipe { Feeding }
-import ./schedule { Times }
+import ./schedule { Task, Times }
 import ./starter { TimedRise }
 import ./thermometer
 
@@ -15,8 +16,7 @@ pub fn last_load(baker: Baker, text: Str, times: Times) -> Dough {
   entries = printout.entries(text, baker.start)
   var bench = Bench(baker, entries[0].instructions, times.feed, entries[1].instructions, times.mix)
   for entry in entries {
-    if entry.title == "Shape" { bench.perform(entry.title, times.shape) }
-    if entry.title == "Into the fridge" { bench.perform(entry.title, times.chill) }
+    if entry.task is :shape | :chill { bench.perform(entry.task, times.at(entry.task)) }
   }
 
   bench.dough_at(times.bake + 45 * baker.loads())
@@ -56,10 +56,10 @@ pub fn Bench.wait_until(edit self, at: Minute) {
   }
 }
 
-pub fn Bench.perform(edit self, title: Str, at: Minute) {
+pub fn Bench.perform(edit self, task: Task, at: Minute) {
   @wait_until(at)
-  if title == "Into the fridge" { @is_cold = true }
-  if title == "Shape" { (@dough, @lump, @is_cold) = (@dough.shaped(), @loaf, false) }
+  if task is :chill { @is_cold = true }
+  if task is :shape { (@dough, @lump, @is_cold) = (@dough.shaped(), @loaf, false) }
 }
 
 pub fn Bench.dough_at(self, at: Minute) -> Dough {
@@ -113,7 +113,7 @@ fn vigor_of(baker: Baker) -> Vigor {
 // the bench as it is at the mix, with the feeding and the mix in the middle of theirs.
 pub fn Bench.expect_safe_folds(self, entries: [Entry]) {
   for entry in entries {
-    if entry.title is not "Stretch and fold" | "Fold again" or entry.minutes is none { continue }
+    if not chores.is_fold(entry.task) or entry.minutes is none { continue }
     has_risen = @dough_at(entry.window.middle()).gas >= 35 * percent
     note = " skip this if the dough has already risen by 35%"
     expect entry.instructions == if has_risen { note } else { "" }

@@ -2,7 +2,8 @@
 // NOTES.md and by rehearsal.tests, with no look at a Plan.
 import random
 import ./bakers { Baker }
-import ./clock { Minute, Minutes, hour }
+import ./chores { is_fold }
+import ./clock { Minute, hour }
 import ./dough { percent }
 import ./planner
 import ./printout {
@@ -12,35 +13,24 @@ import ./refusal
 import ./rehearsal { Bench }
 import ./request_file
 import ./samples { Lateness }
-import ./schedule { ColdRest }
+import ./schedule { ColdRest, Task }
 import ./search { Obstacle }
 import ./starter
 import ./timetable
 
-const folds: [Str; 2] = ["Stretch and fold", "Fold again"]
-
-// From the start of a task to the soonest start of the next.
-table gap(title: Str) -> Minutes {
-  "Feed the starter" => 10
-  "Mix"              => 40
-  "Shape"            => 20
-  "Into the fridge"  => 185
-  else               => 25
-}
-
 // A task as the baker did it, with its weights worded as a timetable's instructions are.
-data Step { title: Text, at: Minute, instructions: Text = "" }
+data Step { task: Task, at: Minute, instructions: Text = "" }
 
 fn Step.line(self) -> Text {
   (time, words) = (clock.show(@at), @instructions)
-  match @title {
-    "Feed the starter" => {
+  match @task {
+    :feed => {
       grams = ["starter", "flour", "water"].map(of => "{number_before(" g {of}", words)}g {of}")
       "did feed {time} with {grams.join(" ")}\n"
     }
-    "Mix" => "did mix {time} with water at {rest_of_line("water at ", words)}\n"
-    "Shape" => "did shape {time}\n"
-    "Into the fridge" => "did chill {time}\n"
+    :mix => "did mix {time} with water at {rest_of_line("water at ", words)}\n"
+    :shape => "did shape {time}\n"
+    :chill => "did chill {time}\n"
     else => "did fold {time}\n"
   }
 }
@@ -63,7 +53,7 @@ fn is_timetable(text: Str) -> Bool { text.contains("ready to cut") }
 fn rehearse(baker: Baker, steps: [Step]) -> Bench {
   [feed, mix, ..] = steps else panic("it isn't mixed")
   var bench = Bench(baker, feed.instructions, feed.at, mix.instructions, mix.at)
-  for step in steps[2..] { bench.perform(step.title, step.at) }
+  for step in steps[2..] { bench.perform(step.task, step.at) }
   bench
 }
 
@@ -74,26 +64,22 @@ fn was_spent(baker: Baker, steps: [Step]) -> Bool {
 
 fn is_short_in_the_fridge(baker: Baker, steps: [Step], now: Minute) -> Bool {
   dough = rehearse(baker, steps).dough_at(now)
-  is_shaped = steps.any(step => step.title == "Shape")
-  steps[steps.size - 1].title == "Into the fridge"
+  is_shaped = steps.any(step => step.task is :shape)
+  steps[steps.size - 1].task is :chill
     and if is_shaped { dough.proof < 65 * percent } else { dough.gas < 35 * percent }
 }
 
-fn titles_left(baker: Baker, cold_rest: ColdRest, steps: [Step], now: Minute) -> List<Text> {
-  var titles: List<Text> = ["Mix"]
-  drops_folds = steps.any(step => step.title is "Shape" | "Into the fridge")
+fn tasks_left(baker: Baker, cold_rest: ColdRest, steps: [Step], now: Minute) -> List<Task> {
+  drops_folds = steps.any(step => step.task is :shape | :chill)
     or (steps.size > 1 and rehearse(baker, steps).dough_at(now).gas >= 35 * percent)
-  if not drops_folds { titles += [folds[0], folds[1]] }
-  if cold_rest == :bulk { titles.push("Into the fridge") }
-  titles.push("Shape")
-  if cold_rest == :shaped { titles.push("Into the fridge") }
-  titles.push("Preheat and bake")
-  titles.filter(title => not steps.any(step => step.title == title))
+  chores.in_order(cold_rest).filter(task => {
+    not (drops_folds and is_fold(task)) and not steps.any(step => step.task == task)
+  })
 }
 
 fn follow(entry: Entry, lateness: u8) -> Step {
   at = entry.window.first + (entry.window.last - entry.window.first) * lateness / 255
-  Step { title: entry.title, at, instructions: entry.instructions }
+  Step { task: entry.task, at, instructions: entry.instructions }
 }
 
 fn expect_sound(
@@ -107,13 +93,13 @@ fn expect_sound(
   entries = printout.entries(text, baker.start)
   for i, step in steps {
     window = Window { first: step.at, last: step.at }
-    expect entries[i] == Entry { window, title: step.title, minutes: none, instructions: "" }
+    expect entries[i] == Entry { window, task: step.task, minutes: none, instructions: "" }
   }
 
   expect text.lines()[2] == if was_spent(baker, steps) { spent_warning } else { "" }
 
   left = entries[steps.size..]
-  expect left.map(entry => entry.title) == titles_left(baker, cold_rest, steps, now)
+  expect left.map(entry => entry.task) == tasks_left(baker, cold_rest, steps, now)
   midway = steps + left.map(entry => Step { ..follow(entry, 0), at: entry.window.middle() })
   rehearse(baker, midway[..2]).expect_safe_folds(left)
   for landing in [[0; 7], lateness, [255; 7]] {
@@ -121,7 +107,8 @@ fn expect_sound(
     baker.expect_to_manage(List.filled_by(left.size, i => (rest[i].at, left[i].length())))
     all_steps = steps + rest
     for i in steps.size..all_steps.size {
-      expect all_steps[i].at >= max(now, all_steps[i - 1].at + gap(all_steps[i - 1].title))
+      expect all_steps[i].at
+        >= max(now, all_steps[i - 1].at + chores.gap(baker, all_steps[i - 1].task))
     }
 
     expect_weights(baker, all_steps, text)
@@ -145,7 +132,7 @@ fn expect_bread(baker: Baker, steps: [Step], done: Int, text: Str) {
     expect starter.is_ripe(rehearsal.ripen(baker, steps[0].instructions, steps[0].at, steps[1].at))
   }
 
-  shaping = steps.find_where(step => step.title == "Shape") else panic("it's never shaped")
+  shaping = steps.find_where(step => step.task is :shape) else panic("it's never shaped")
   risen = rehearse(baker, steps[..shaping]).dough_at(steps[shaping].at)
   expect shaping < done or risen.gas >= 35 * percent
 
@@ -225,7 +212,7 @@ fn do_carelessly(baker: Baker, cold_rest: ColdRest, seed: u64) -> (List<Step>, M
   parts = baker.fed.0 + baker.fed.1
   old_flour = (2 * seed_grams * baker.fed.0 + parts) / (2 * parts)
   feeding = "{seed_grams} g starter, {flour} g flour, {water} g water"
-  var steps: List<Step> = [Step { title: "Feed the starter", at, instructions: feeding }]
+  var steps: List<Step> = [Step { task: :feed, at, instructions: feeding }]
 
   at += 1 + rng.below(16 * hour)
   rest = (baker.flour - old_flour - flour, baker.water() - (seed_grams - old_flour) - water)
@@ -236,32 +223,26 @@ fn do_carelessly(baker: Baker, cold_rest: ColdRest, seed: u64) -> (List<Step>, M
   }
 
   mixing = "{rest.0} g flour, {rest.1} g water at {warmth}"
-  steps.push(Step { title: "Mix", at, instructions: mixing })
+  steps.push(Step { task: :mix, at, instructions: mixing })
 
-  var titles: List<Str> = copy folds[..rng.below(3)]
-  ending: [Str; 2] = if cold_rest == :bulk {
-    ["Into the fridge", "Shape"]
-  } else {
-    ["Shape", "Into the fridge"]
-  }
-
-  titles.extend(ending[..rng.below(if cold_rest == :skip { 2 } else { 3 })])
-  for title in titles {
-    at += 1 + rng.below(if folds.has(title) { hour } else { rng.choice([4, 9 * hour]) else 1 })
-    steps.push(Step { title, at })
+  ending = chores.after_folds(cold_rest)
+  tasks = [Task.first_fold, :second_fold][..rng.below(3)] + ending[..rng.below(ending.size)]
+  for task in tasks {
+    at += 1 + rng.below(if is_fold(task) { hour } else { rng.choice([4, 9 * hour]) else 1 })
+    steps.push(Step { task, at })
   }
 
   (steps, at + rng.below(rng.choice([10, 8 * hour]) else 1))
 }
 
 // Tries every five-minute mark for each task that's left.
-fn can_finish(baker: Baker, bench: Bench, titles: [Text], from: Minute, shaped_gas: Int) -> Bool {
-  title = titles[0]
+fn can_finish(baker: Baker, bench: Bench, tasks: [Task], from: Minute, shaped_gas: Int) -> Bool {
+  task = tasks[0]
   var later = copy bench
   for at in from.round_up(5)..baker.due() + baker.patience by 5 {
     later.wait_until(at)
     if later.dough.proof > 100 * percent { break }
-    if title == "Preheat and bake" {
+    if task is :bake {
       minutes = 45 + 45 * baker.loads()
       if not (baker.wants_bread_at(at + minutes + hour) and baker.is_free(at, minutes)) { continue }
       loaf = later.dough_at(at + 45)
@@ -270,16 +251,16 @@ fn can_finish(baker: Baker, bench: Bench, titles: [Text], from: Minute, shaped_g
       continue
     }
 
-    is_shaping = title == "Shape"
+    is_shaping = task is :shape
     if is_shaping and later.dough.gas < 35 * percent { continue }
     if not baker.is_free(at, if is_shaping { 20 } else { 5 }) { continue }
     var after = copy later
-    after.perform(title, at)
+    after.perform(task, at)
     gas = if is_shaping { after.dough.gas } else { shaped_gas }
-    if can_finish(baker, after, titles[1..], at + gap(title), gas) { return true }
+    if can_finish(baker, after, tasks[1..], at + chores.gap(baker, task), gas) { return true }
 
     // A fold does nothing to the forecast, so a later one is no better.
-    if folds.has(title) { break }
+    if is_fold(task) { break }
   }
 
   false
@@ -292,11 +273,11 @@ fn expect_deserved(baker: Baker, cold_rest: ColdRest, steps: [Step], now: Minute
   }
 
   last = steps[steps.size - 1]
-  shaping = steps.find_where(step => step.title == "Shape")
+  shaping = steps.find_where(step => step.task is :shape)
   shaped_gas = if shaping is some(i) { rehearse(baker, steps[..=i]).dough.gas } else { 0 }
-  titles = titles_left(baker, cold_rest, steps, now)
-  from = max(now, last.at + gap(last.title))
-  expect not can_finish(baker, rehearse(baker, steps), titles, from, shaped_gas)
+  tasks = tasks_left(baker, cold_rest, steps, now)
+  from = max(now, last.at + chores.gap(baker, last.task))
+  expect not can_finish(baker, rehearse(baker, steps), tasks, from, shaped_gas)
 
   warnings = text.cut_text(" Left where it is").0
   expect warnings.ends_with(". {spent_warning}") == was_spent(baker, steps)
@@ -316,7 +297,7 @@ fn expect_deserved(baker: Baker, cold_rest: ColdRest, steps: [Step], now: Minute
     }
 
     for step in steps[2..] {
-      if step.at / 5 == mark / 5 { bench.perform(step.title, step.at) }
+      if step.at / 5 == mark / 5 { bench.perform(step.task, step.at) }
     }
   }
 

@@ -1,4 +1,5 @@
 import ./bakers { Baker, Few, FridgeCelsius }
+import ./chores
 import ./clock { day, hour }
 import ./done { Deed }
 import ./dough { degree, percent }
@@ -29,16 +30,12 @@ fn Trial.sifted(self) -> Set<Mark> {
 
 // Tries each mark in turn, with the second version of the forecast.
 fn Trial.tried(self) -> Set<Mark> {
-  tasks: List<Task> = match @cold_rest {
-    :skip => [:shape, :bake]
-    :shaped => [:shape, :chill, :bake]
-    :bulk => [:chill, :shape, :bake]
-  }
-
+  tasks = chores.after_folds(@cold_rest)
   (baker, end) = (@baker, @baker.due() + @baker.patience)
   old_flour = (40 * baker.fed.0 + baker.fed.0 + baker.fed.1) / (2 * (baker.fed.0 + baker.fed.1))
   mixing = "{baker.flour - 40 - old_flour} g flour, {baker.water() - 60 + old_flour} g water"
-  open = Task.all.map(task => List.filled_by(end / 5, step => can_start(baker, task, 5 * step)))
+  open =
+    Task.all.map(task => List.filled_by(end / 5, step => chores.can_start(baker, task, 5 * step)))
   var marks = Set<Mark>()
   for (mix, water) in @mixes.flat_map(mix => @waters.map(water => (mix, water))) {
     feeding = "20 g starter, 40 g flour, 40 g water"
@@ -51,15 +48,6 @@ fn Trial.tried(self) -> Set<Mark> {
   }
 
   marks
-}
-
-fn can_start(baker: Baker, task: Task, at: Minute) -> Bool {
-  minutes = 45 + 45 * baker.loads()
-  match task {
-    :bake => baker.wants_bread_at(at + minutes + hour) and baker.is_free(at, minutes)
-    :shape => baker.is_free(at, 20)
-    else => baker.is_free(at, 5)
-  }
 }
 
 // Each list of times for the tasks that makes good bread.
@@ -84,9 +72,9 @@ fn good_times(
       found.push([at])
     } else if task is :chill or later.dough.gas >= 35 * percent {
       var after = copy later
-      after.perform(task.title, at)
-      (gap, gas) = if task is :shape { (20, after.dough.gas) } else { (185, shaped_gas) }
-      for rest in good_times(baker, open, after, tasks[1..], at + gap, gas) {
+      after.perform(task, at)
+      gas = if task is :shape { after.dough.gas } else { shaped_gas }
+      for rest in good_times(baker, open, after, tasks[1..], at + chores.gap(baker, task), gas) {
         found.push([at] + rest)
       }
     }

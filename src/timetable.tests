@@ -1,4 +1,5 @@
 import ./bakers { Baker }
+import ./chores
 import ./clock { day, hour }
 import ./planner
 import ./printout { Entry, Window, table_row, number_before, rest_of_line }
@@ -9,23 +10,13 @@ import ./samples { Lateness, example_with, having_done, pick }
 import ./schedule { ColdRest }
 import ./search { Obstacle }
 
-fn titles(cold_rest: ColdRest) -> Text {
-  middle = match cold_rest {
-    :skip => "Shape"
-    :shaped => "Shape, Into the fridge"
-    :bulk => "Into the fridge, Shape"
-  }
-
-  "Feed the starter, Mix, Stretch and fold, Fold again, {middle}, Preheat and bake"
-}
-
 fn start_of(entry: Entry, lateness: u8) -> Int {
   entry.window.first + (entry.window.last - entry.window.first) * lateness / 255
 }
 
 fn expect_times(baker: Baker, cold_rest: ColdRest, text: Str, lateness: Lateness) {
   entries = printout.entries(text, baker.start)
-  expect entries.map(entry => entry.title).join(", ") == titles(cold_rest)
+  expect entries.map(entry => entry.task) == chores.in_order(cold_rest)
   baker.expect_to_manage(
     List.filled_by(entries.size, i => (start_of(entries[i], lateness[i]), entries[i].length()))
   )
@@ -44,13 +35,13 @@ fn expect_times(baker: Baker, cold_rest: ColdRest, text: Str, lateness: Lateness
 // The summary's hours in the fridge run from the middle of one window to the middle of the next.
 fn expect_cold_rest(baker: Baker, text: Str) {
   entries = printout.entries(text, baker.start)
-  chill = entries.find_where(entry => entry.title == "Into the fridge") else {
+  chill = entries.find_where(entry => entry.task is :chill) else {
     expect text.contains("no cold rest")
     return
   }
 
   middles = entries.map(entry => (entry.window.first + entry.window.last) / 2)
-  (when, preheat) = if entries[chill + 1].title == "Shape" { ("before", 0) } else { ("after", 45) }
+  (when, preheat) = if entries[chill + 1].task is :shape { ("before", 0) } else { ("after", 45) }
   printed = number_before(" h in the fridge {when} shaping", text) * hour
   expect (middles[chill + 1] + preheat - middles[chill] - printed).abs() <= 30
 }
