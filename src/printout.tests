@@ -2,6 +2,7 @@
 import ./bakers { weekdays }
 import ./chores
 import ./clock { Minute, Minutes, day, hour, week }
+import ./samples { Lateness }
 import ./schedule { Task }
 
 // These are typed out here, so that a slip in the program's own words shows.
@@ -39,6 +40,22 @@ pub fn entries(text: Str, start: Minute) -> List<Entry> {
 }
 
 pub fn Entry.length(self) -> Minutes { @minutes else panic("{@task} is done") }
+
+// A task as the baker did it, with its weights worded as a timetable's instructions are.
+pub data Step { task: Task, at: Minute, instructions: Text = "" }
+
+pub fn Entry.step_at(self, at: Minute) -> Step {
+  Step { task: @task, at, instructions: @instructions }
+}
+
+pub fn Entry.follow(self, lateness: Lateness) -> Step {
+  @step_at(@window.first + (@window.last - @window.first) * lateness[Int(@task)] / 255)
+}
+
+// For the feeding or the mix.
+pub fn Step.flour_and_water(self) -> (Int, Int) {
+  (number_before(" g flour", @instructions), number_before(" g water", @instructions))
+}
 
 // Reads "Sat 07:00" or "Sat 23:30-00:15", as the next such time from `start` on.
 pub fn window(text: Str, start: Minute) -> Window {

@@ -5,21 +5,23 @@ import ./chores
 import ./clock { Minute, day, hour }
 import ./dough { Dough, Lump, Temperature, Vigor, blend, degree, part, percent, whole }
 import ./kitchen { Kitchen, Reading }
-import ./printout { Entry, number_before, rest_of_line }
+import ./printout { Entry, Step, number_before, rest_of_line }
 import ./recipe { Feeding }
-import ./schedule { Task, Times }
+import ./schedule { Task }
 import ./starter { TimedRise }
 import ./thermometer
 
-// The dough as the last load goes in the oven.
-pub fn last_load(baker: Baker, text: Str, times: Times) -> Dough {
-  entries = printout.entries(text, baker.start)
-  var bench = Bench(baker, entries[0].instructions, times.feed, entries[1].instructions, times.mix)
-  for entry in entries {
-    if entry.task is :shape | :chill { bench.perform(entry.task, times.at(entry.task)) }
-  }
+// Takes the steps in order, from the feeding to the mix at least.
+pub fn rehearse(baker: Baker, steps: [Step]) -> Bench {
+  [feed, mix, ..] = steps else panic("it isn't mixed")
+  var bench = Bench(baker, feed.instructions, feed.at, mix.instructions, mix.at)
+  for step in steps[2..] { bench.perform(step.task, step.at) }
+  bench
+}
 
-  bench.dough_at(times.bake + 45 * baker.loads())
+// The dough as the last load goes in the oven. The steps end with the bake.
+pub fn last_load(baker: Baker, steps: [Step]) -> Dough {
+  rehearse(baker, steps).dough_at(steps[steps.size - 1].at + 45 * baker.loads())
 }
 
 // A mixed dough, and where it is.

@@ -5,25 +5,20 @@ import ./bakers { Baker }
 import ./chores { is_fold }
 import ./clock { Minute, hour }
 import ./dough { percent }
+import ./inspection { expect_sound, tasks_left, was_spent }
 import ./planner
-import ./printout {
-  Entry, Window, counter_advice, number_before, rest_of_line, spent_warning, table_row,
-}
+import ./printout { Step, counter_advice, number_before, rest_of_line, spent_warning }
 import ./refusal
-import ./rehearsal { Bench }
+import ./rehearsal { Bench, rehearse }
 import ./request_file
 import ./samples { Lateness }
 import ./schedule { ColdRest, Task }
 import ./search { Obstacle }
-import ./starter
 import ./timetable
 
-// A task as the baker did it, with its weights worded as a timetable's instructions are.
-data Step { task: Task, at: Minute, instructions: Text = "" }
-
-fn Step.line(self) -> Text {
-  (time, words) = (clock.show(@at), @instructions)
-  match @task {
+fn did_line(step: Step) -> Text {
+  (time, words) = (clock.show(step.at), step.instructions)
+  match step.task {
     :feed => {
       grams = ["starter", "flour", "water"].map(of => "{number_before(" g {of}", words)}g {of}")
       "did feed {time} with {grams.join(" ")}\n"
@@ -39,7 +34,7 @@ fn Step.line(self) -> Text {
 fn answer(baker: Baker, cold_rest: ColdRest, steps: [Step], now: Minute) -> Text {
   request = request_file.parse(
     baker.file().replace("start {clock.show(baker.start)}", "start {clock.show(now)}")
-      + steps.reversed().map(step => step.line()).join("")
+      + steps.reversed().map(did_line).join("")
   )
   found = planner.plans(request, [cold_rest]) catch Obstacle(obstacle) {
     return refusal.explain(request, obstacle)
@@ -50,97 +45,11 @@ fn answer(baker: Baker, cold_rest: ColdRest, steps: [Step], now: Minute) -> Text
 
 fn is_timetable(text: Str) -> Bool { text.contains("ready to cut") }
 
-fn rehearse(baker: Baker, steps: [Step]) -> Bench {
-  [feed, mix, ..] = steps else panic("it isn't mixed")
-  var bench = Bench(baker, feed.instructions, feed.at, mix.instructions, mix.at)
-  for step in steps[2..] { bench.perform(step.task, step.at) }
-  bench
-}
-
-fn was_spent(baker: Baker, steps: [Step]) -> Bool {
-  [feed, mix, ..] = steps else return false
-  rehearsal.ripen(baker, feed.instructions, feed.at, mix.at).proof > 200 * percent
-}
-
 fn is_short_in_the_fridge(baker: Baker, steps: [Step], now: Minute) -> Bool {
   dough = rehearse(baker, steps).dough_at(now)
   is_shaped = steps.any(step => step.task is :shape)
   steps[steps.size - 1].task is :chill
     and if is_shaped { dough.proof < 65 * percent } else { dough.gas < 35 * percent }
-}
-
-fn tasks_left(baker: Baker, cold_rest: ColdRest, steps: [Step], now: Minute) -> List<Task> {
-  drops_folds = steps.any(step => step.task is :shape | :chill)
-    or (steps.size > 1 and rehearse(baker, steps).dough_at(now).gas >= 35 * percent)
-  chores.in_order(cold_rest).filter(task => {
-    not (drops_folds and is_fold(task)) and not steps.any(step => step.task == task)
-  })
-}
-
-fn follow(entry: Entry, lateness: u8) -> Step {
-  at = entry.window.first + (entry.window.last - entry.window.first) * lateness / 255
-  Step { task: entry.task, at, instructions: entry.instructions }
-}
-
-fn expect_sound(
-  baker: Baker,
-  cold_rest: ColdRest,
-  steps: [Step],
-  now: Minute,
-  text: Str,
-  lateness: Lateness,
-) {
-  entries = printout.entries(text, baker.start)
-  for i, step in steps {
-    window = Window { first: step.at, last: step.at }
-    expect entries[i] == Entry { window, task: step.task, minutes: none, instructions: "" }
-  }
-
-  expect text.lines()[2] == if was_spent(baker, steps) { spent_warning } else { "" }
-
-  left = entries[steps.size..]
-  expect left.map(entry => entry.task) == tasks_left(baker, cold_rest, steps, now)
-  midway = steps + left.map(entry => Step { ..follow(entry, 0), at: entry.window.middle() })
-  rehearse(baker, midway[..2]).expect_safe_folds(left)
-  for landing in [[0; 7], lateness, [255; 7]] {
-    rest = List.filled_by(left.size, i => follow(left[i], landing[i]))
-    baker.expect_to_manage(List.filled_by(left.size, i => (rest[i].at, left[i].length())))
-    all_steps = steps + rest
-    for i in steps.size..all_steps.size {
-      expect all_steps[i].at
-        >= max(now, all_steps[i - 1].at + chores.gap(baker, all_steps[i - 1].task))
-    }
-
-    expect_weights(baker, all_steps, text)
-    expect_bread(baker, all_steps, steps.size, text)
-  }
-}
-
-fn expect_weights(baker: Baker, steps: [Step], text: Str) {
-  (seed, mix) = (table_row("Old starter", text), table_row("Mix", text))
-  [fed, mixed] = steps[..2].map(step => {
-    (number_before(" g flour", step.instructions), number_before(" g water", step.instructions))
-  }) else panic("there are two")
-
-  expect seed.0 + seed.1 == number_before(" g starter", steps[0].instructions)
-  expect table_row("Feeding", text) == fed and mix == mixed
-  expect (seed.0 + fed.0 + mix.0, seed.1 + fed.1 + mix.1) == (baker.flour, baker.water())
-}
-
-fn expect_bread(baker: Baker, steps: [Step], done: Int, text: Str) {
-  if done < 2 {
-    expect starter.is_ripe(rehearsal.ripen(baker, steps[0].instructions, steps[0].at, steps[1].at))
-  }
-
-  shaping = steps.find_where(step => step.task is :shape) else panic("it's never shaped")
-  risen = rehearse(baker, steps[..shaping]).dough_at(steps[shaping].at)
-  expect shaping < done or risen.gas >= 35 * percent
-
-  (bench, bake) = (rehearse(baker, steps), steps[steps.size - 1].at)
-  first_load = bench.dough_at(bake + 45)
-  expect first_load.proof >= 65 * percent and first_load.gas - risen.gas / 2 >= 20 * percent
-  promised = number_before("%, and over", text) * percent
-  expect bench.dough_at(bake + 45 * baker.loads()).proof <= promised <= 100 * percent
 }
 
 // The baker replans after every task, at some time before the next window closes. They go on by the
@@ -156,7 +65,7 @@ fn keep_to_timetables(
   var entries = printout.entries(first, baker.start), steps = List<Step>(), now = baker.start
   while steps.size < entries.size - 1 {
     i = steps.size
-    step = follow(entries[i], lateness[i])
+    step = entries[i].follow(lateness)
     steps.push(Step { ..step, at: max(step.at, now) })
     now = steps[i].at + (entries[i + 1].window.last - steps[i].at) * delays[i] / 255
     text = answer(baker, cold_rest, steps, now)

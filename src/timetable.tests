@@ -1,26 +1,17 @@
 import ./bakers { Baker }
-import ./chores
 import ./clock { day, hour }
+import ./inspection
 import ./planner
-import ./printout { Entry, Window, table_row, number_before, rest_of_line }
+import ./printout { Window, number_before, rest_of_line }
 import ./recipe { Feeding, Jarful, Recipe }
-import ./rehearsal { Bench }
+import ./rehearsal
 import ./request { Request }
 import ./samples { Lateness, example_with, having_done, pick }
 import ./schedule { ColdRest }
 import ./search { Obstacle }
 
-fn start_of(entry: Entry, lateness: u8) -> Int {
-  entry.window.first + (entry.window.last - entry.window.first) * lateness / 255
-}
-
-fn expect_times(baker: Baker, cold_rest: ColdRest, text: Str, lateness: Lateness) {
+fn expect_baking(baker: Baker, text: Str) {
   entries = printout.entries(text, baker.start)
-  expect entries.map(entry => entry.task) == chores.in_order(cold_rest)
-  baker.expect_to_manage(
-    List.filled_by(entries.size, i => (start_of(entries[i], lateness[i]), entries[i].length()))
-  )
-
   bake = entries[entries.size - 1]
   loads = if baker.loads() == 1 { "for" } else { "{baker.loads()} loads of" }
   expect bake.instructions.contains("preheat for 45 min, then bake {loads} 45 min")
@@ -46,25 +37,14 @@ fn expect_cold_rest(baker: Baker, text: Str) {
   expect (middles[chill + 1] + preheat - middles[chill] - printed).abs() <= 30
 }
 
-fn expect_weights(baker: Baker, text: Str) {
-  [feed, mix, ..] = printout.entries(text, baker.start).map(entry => entry.instructions)
+fn expect_salt_and_starter(baker: Baker, text: Str) {
+  [feed, mix, ..] = printout.entries(text, baker.start).map(entry => entry.follow([0; 7]))
     else panic("there are too few tasks")
-  seed = table_row("Old starter", text)
-  fed = (number_before(" g flour", feed), number_before(" g water", feed))
-  mixed = (number_before(" g flour", mix), number_before(" g water", mix))
+  expect number_before(" g salt", mix.instructions) == baker.salt
 
-  total = (seed.0 + fed.0 + mixed.0, seed.1 + fed.1 + mixed.1)
-  expect total == (baker.flour, baker.water()) and number_before(" g salt", mix) == baker.salt
-  expect ["Feeding", "Mix", "Total"].map(name => table_row(name, text)) == [fed, mixed, total]
-
-  // The old starter is as wet as the baker keeps it, to the nearest gram.
-  seed_grams = number_before(" g starter", feed)
-  parts = baker.fed.0 + baker.fed.1
-  expect seed.0 + seed.1 == seed_grams
-  expect (seed.0 * parts - seed_grams * baker.fed.0).abs() * 2 <= parts
-
+  (seed_grams, fed) = (number_before(" g starter", feed.instructions), feed.flour_and_water())
   starter_grams = seed_grams + fed.0 + fed.1
-  expect number_before(" g of the fed starter", mix) == starter_grams
+  expect number_before(" g of the fed starter", mix.instructions) == starter_grams
   share = number_before("% starter", text)
   if baker.weigh_to is some(step) {
     expect rounded_feedings(baker, step).has([seed_grams, fed.0, fed.1])
@@ -96,26 +76,19 @@ fn nearest_reading(grams: Int, step: Int) -> Int {
   reading
 }
 
-fn expect_bread(baker: Baker, plan: Plan, text: Str, lateness: Lateness) {
-  times = pick(plan.windows, lateness)
-  loaf = rehearsal.last_load(baker, text, times)
-  expect loaf.proof <= number_before("%, and over", text) * percent <= 100 * percent
-  expect loaf == plan.batch.forecast(times).last_load
-}
-
+// The timetable is sound by its own words, and it says what the plan does.
 fn expect_faithful(baker: Baker, cold_rest: ColdRest, plan: Plan, lateness: Lateness) {
   text = show(plan)
-  expect_weights(baker, text)
+  inspection.expect_sound(baker, cold_rest, [], baker.start, text, lateness)
+  expect_salt_and_starter(baker, text)
   expect_cold_rest(baker, text)
-  for landing in [[0; 7], lateness, [255; 7]] {
-    expect_times(baker, cold_rest, text, landing)
-    expect_bread(baker, plan, text, landing)
-  }
+  expect_baking(baker, text)
 
   entries = printout.entries(text, baker.start)
-  [feed, mix, ..] = entries else panic("there are too few tasks")
-  Bench(baker, feed.instructions, feed.window.middle(), mix.instructions, mix.window.middle())
-    .expect_safe_folds(entries)
+  for landing in [[0; 7], lateness, [255; 7]] {
+    expect rehearsal.last_load(baker, entries.map(entry => entry.follow(landing)))
+      == plan.batch.forecast(pick(plan.windows, landing)).last_load
+  }
 
   // The windows and the lengths are exactly the plan's.
   for i, task in plan.batch.routine.tasks() {
