@@ -6,10 +6,11 @@ import ./chores { is_fold }
 import ./clock { Minute, hour }
 import ./dough { percent }
 import ./inspection { expect_sound, tasks_left, was_spent }
+import ./plain_search { PlainSearch }
 import ./planner
 import ./printout { Step, counter_advice, number_before, rest_of_line, spent_warning }
 import ./refusal
-import ./rehearsal { Bench, rehearse }
+import ./rehearsal { rehearse }
 import ./request_file
 import ./samples { Lateness }
 import ./schedule { ColdRest, Task }
@@ -144,37 +145,6 @@ fn do_carelessly(baker: Baker, cold_rest: ColdRest, seed: u64) -> (List<Step>, M
   (steps, at + rng.below(rng.choice([10, 8 * hour]) else 1))
 }
 
-// Tries every five-minute mark for each task that's left.
-fn can_finish(baker: Baker, bench: Bench, tasks: [Task], from: Minute, shaped_gas: Int) -> Bool {
-  task = tasks[0]
-  var later = copy bench
-  for at in from.round_up(5)..baker.due() + baker.patience by 5 {
-    later.wait_until(at)
-    if later.dough.proof > 100 * percent { break }
-    if task is :bake {
-      minutes = 45 + 45 * baker.loads()
-      if not (baker.wants_bread_at(at + minutes + hour) and baker.is_free(at, minutes)) { continue }
-      loaf = later.dough_at(at + 45)
-      has_risen = loaf.proof >= 65 * percent and loaf.gas - shaped_gas >= 20 * percent
-      if has_risen and later.dough_at(at + minutes - 45).proof <= 100 * percent { return true }
-      continue
-    }
-
-    is_shaping = task is :shape
-    if is_shaping and later.dough.gas < 35 * percent { continue }
-    if not baker.is_free(at, if is_shaping { 20 } else { 5 }) { continue }
-    var after = copy later
-    after.perform(task, at)
-    gas = if is_shaping { after.dough.gas } else { shaped_gas }
-    if can_finish(baker, after, tasks[1..], at + chores.gap(baker, task), gas) { return true }
-
-    // A fold does nothing to the forecast, so a later one is no better.
-    if is_fold(task) { break }
-  }
-
-  false
-}
-
 fn expect_deserved(baker: Baker, cold_rest: ColdRest, steps: [Step], now: Minute, text: Str) {
   if baker.due() + baker.patience <= now {
     expect text == "`ready` has passed, so check `start`."
@@ -186,7 +156,7 @@ fn expect_deserved(baker: Baker, cold_rest: ColdRest, steps: [Step], now: Minute
   shaped_gas = if shaping is some(i) { rehearse(baker, steps[..=i]).dough.gas } else { 0 }
   tasks = tasks_left(baker, cold_rest, steps, now)
   from = max(now, last.at + chores.gap(baker, last.task))
-  expect not can_finish(baker, rehearse(baker, steps), tasks, from, shaped_gas)
+  expect PlainSearch(baker).good_times(rehearse(baker, steps), tasks, from, shaped_gas).is_empty()
 
   warnings = text.cut_text(" Left where it is").0
   expect warnings.ends_with(". {spent_warning}") == was_spent(baker, steps)

@@ -2,8 +2,9 @@ import ./bakers { Baker, Few, FridgeCelsius }
 import ./chores
 import ./clock { day, hour }
 import ./done { Deed }
-import ./dough { degree, percent }
+import ./dough { degree }
 import ./forecast { Method }
+import ./plain_search { PlainSearch }
 import ./recipe { Jarful }
 import ./rehearsal { Bench }
 import ./request { Request }
@@ -31,16 +32,15 @@ fn Trial.sifted(self) -> Set<Mark> {
 // Tries each mark in turn, with the second version of the forecast.
 fn Trial.tried(self) -> Set<Mark> {
   tasks = chores.after_folds(@cold_rest)
-  (baker, end) = (@baker, @baker.due() + @baker.patience)
+  baker = @baker
   old_flour = (40 * baker.fed.0 + baker.fed.0 + baker.fed.1) / (2 * (baker.fed.0 + baker.fed.1))
   mixing = "{baker.flour - 40 - old_flour} g flour, {baker.water() - 60 + old_flour} g water"
-  open =
-    Task.all.map(task => List.filled_by(end / 5, step => chores.can_start(baker, task, 5 * step)))
+  search = PlainSearch(baker)
   var marks = Set<Mark>()
   for (mix, water) in @mixes.flat_map(mix => @waters.map(water => (mix, water))) {
     feeding = "20 g starter, 40 g flour, 40 g water"
     bench = Bench(baker, feeding, baker.start, "{mixing} at {water}C", mix)
-    for times in good_times(baker, open, bench, tasks, mix + 90, 0) {
+    for times in search.good_times(bench, tasks, mix + 90) {
       for i in 0..2 {
         marks.add(Mark { mix, water: Temperature(water * degree), task: tasks[i], at: times[i] })
       }
@@ -48,39 +48,6 @@ fn Trial.tried(self) -> Set<Mark> {
   }
 
   marks
-}
-
-// Each list of times for the tasks that makes good bread.
-fn good_times(
-  baker: Baker,
-  open: [List<Bool>],
-  bench: Bench,
-  tasks: [Task],
-  from: Minute,
-  shaped_gas: Int,
-) -> List<List<Minute>> {
-  task = tasks[0]
-  var found = List<List<Minute>>(), later = copy bench
-  for at in from..open[0].size * 5 by 5 {
-    later.wait_until(at)
-    if later.dough.proof > 100 * percent { break }
-    if not open[Int(task)][at / 5] { continue }
-    if task is :bake {
-      loaf = later.dough_at(at + 45)
-      if loaf.proof < 65 * percent or loaf.gas - shaped_gas < 20 * percent { continue }
-      if later.dough_at(at + 45 * baker.loads()).proof > 100 * percent { break }
-      found.push([at])
-    } else if task is :chill or later.dough.gas >= 35 * percent {
-      var after = copy later
-      after.perform(task, at)
-      gas = if task is :shape { after.dough.gas } else { shaped_gas }
-      for rest in good_times(baker, open, after, tasks[1..], at + chores.gap(baker, task), gas) {
-        found.push([at] + rest)
-      }
-    }
-  }
-
-  found
 }
 
 // Few bakes at other hours have any good marks. The bread is due at 20:00, or 11:00 the next day.
