@@ -1,13 +1,8 @@
 import ./clock { day }
 import ./dough { Temperature }
 import ./forecast { Method }
-import ./samples { Lateness, at, classic, classic_times, example_with, pick }
+import ./samples { Lateness, at, classic, classic_times, example_batch, pick }
 import ./schedule { ColdRest, Windows }
-
-fn batch_of(method: Method, loads: Int = 2) -> Batch {
-  Batch.of(example_with([("loaves 2", "loaves {loads}")]), method)
-    else panic("the example can be weighed")
-}
 
 // Follows the loaves that are made at each of those times, from their last task before the bake.
 fn may_bake(batch: Batch, choices: [Times], bake: Minute) -> Bool {
@@ -40,7 +35,8 @@ test "loaves are only given up on if none bakes well, and a single loaf always i
   widths: [u8; 7],
   latenesses: [Lateness; 3],
 ) {
-  batch = batch_of(Method { ..classic, cold_rest, water }, loads)
+  batch =
+    example_batch(Method { ..classic, cold_rest, water }, [("loaves 2", "loaves {loads}"[..])])
   var windows = Windows.exactly(match cold_rest {
     :skip => Times { ..classic_times, shape: at("Sat 13:00"), bake: at("Sat 17:30") }
     :shaped => Times { ..classic_times, shape: at("Sat 13:00") }
@@ -59,7 +55,7 @@ test "loaves are only given up on if none bakes well, and a single loaf always i
 test "a loaf is given up on if it's chilled too soon or too late" {
   (chill, is_good) = each(("Sat 14:00", false), ("Sat 18:00", true), ("Sat 22:00", false))
   times = Times { ..classic_times, shape: at("Sat 13:00"), chill: at(chill) }
-  expect may_bake(batch_of(classic), [times], times.bake) == is_good
+  expect may_bake(example_batch(classic), [times], times.bake) == is_good
 }
 
 test "a slow loaf and a fast one are given up on together, if neither could wait for the last load" {
@@ -68,7 +64,9 @@ test "a slow loaf and a fast one are given up on together, if neither could wait
     Times { ..classic_times, mix: at("Sat 07:00"), shape: at("Sat 14:00"), bake: at("Sat 18:00") },
   )
   method = Method { ..classic, cold_rest: :skip }
-  expect may_bake(batch_of(method, 2), [slow, fast], slow.bake)
-  expect not batch_of(method, 6).forecast(slow).last_load.is_overproofed()
-  expect not may_bake(batch_of(method, 6), [slow, fast], slow.bake)
+  expect may_bake(example_batch(method), [slow, fast], slow.bake)
+
+  six_loads = example_batch(method, [("loaves 2", "loaves 6")])
+  expect not six_loads.forecast(slow).last_load.is_overproofed()
+  expect not may_bake(six_loads, [slow, fast], slow.bake)
 }

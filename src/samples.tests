@@ -1,7 +1,7 @@
 // What several modules' tests start from.
 import ./clock { Minute, day }
 import ./done { Deed, Done }
-import ./forecast { Method }
+import ./forecast { Batch, Method }
 import ./recipe { Build, Jarful }
 import ./request { Request }
 import ./request_file
@@ -16,6 +16,10 @@ pub fn example_with(changes: [(Str, Str)]) -> Request {
   }
 
   request_file.parse(text)
+}
+
+pub fn example_batch(method: Method, changes: [(Str, Str)] = []) -> Batch {
+  Batch.of(example_with(changes), method) else panic("the example can be weighed")
 }
 
 // A time in the example's week, such as "Sat 09:00".
