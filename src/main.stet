@@ -1,12 +1,12 @@
 import cli
 import io
 import system
+import ./advice
 import ./hourly
+import ./obstacle { Obstacle }
 import ./planner
-import ./refusal
 import ./request_file
 import ./schedule { ColdRest }
-import ./search
 import ./timetable
 
 // Plans a sourdough bake around the hours when you're busy or asleep. FILE describes the bake, and
@@ -40,8 +40,8 @@ fn run(options: Options) -> Text {
     some(cold_rest) => fail RuledOut { cold_rest }
   }
 
-  plans = planner.plans(request, cold_rests) catch search.Obstacle(obstacle) {
-    fail NoPlan { explanation: refusal.explain(request, obstacle) }
+  plans = planner.plans(request, cold_rests) catch Obstacle(obstacle) {
+    fail NoPlan { explanation: advice.refusal(request, obstacle) }
   }
 
   var sections: List<Text> = [timetable.show(plans[0])]

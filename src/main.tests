@@ -359,18 +359,19 @@ test "a refusal warns of a spent starter between its advice and the time of over
 
 // When no plan fits
 
+const too_warm = "Any dough that rose in time would overproof. Free some hours, or keep it colder."
+
 test "if only an overproofed plan would fit, none is printed" with scenarios {
   input = request_file.example.replace("fridge 4C", "fridge 20C") + "busy Sat 15:00-23:00"
   with_tool(() => {
-    expect run_command("", input: input)
-      == refusal(1, "no plan fits. {search.Obstacle.overproofs.advice}")
+    expect run_command("", input: input) == refusal(1, "no plan fits. {too_warm}")
   })
 }
 
 test "a fresh plan with no fridge in a hot kitchen is told to keep it colder" with scenarios {
   bake = Bake { doubles_in: "300m", kitchen: ["34C at 00:00"], start: "Fri 18:00" }
   with_tool(() => {
-    expect bake.why_not("--cold-rest skip").ends_with(" Free some hours, or keep it colder.\n")
+    expect bake.run("--cold-rest skip") == refusal(1, "no plan fits. {too_warm}")
   })
 }
 

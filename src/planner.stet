@@ -1,10 +1,11 @@
 // Finds the most forgiving plan for each kind of cold rest.
 import parallel
+import ./obstacle { Obstacle }
 import ./penalty
 import ./plan { Plan }
 import ./request { Request }
 import ./schedule { ColdRest, Windows }
-import ./search { Draft, Obstacle }
+import ./search { Draft }
 import ./widen
 
 // Widening is slow, so only this many of the most promising drafts get it.

@@ -1,20 +1,20 @@
 // Replans for generated bakers, from the file to the printed words. They're judged by the rules in
 // NOTES.md and by rehearsal.tests, with no look at a Plan.
 import random
+import ./advice
 import ./bakers { Baker }
 import ./chores { is_fold }
 import ./clock { Minute, hour }
 import ./dough { percent }
 import ./inspection { expect_sound, tasks_left, was_spent }
+import ./obstacle { Obstacle }
 import ./plain_search { PlainSearch }
 import ./planner
 import ./printout { Step, counter_advice, number_before, rest_of_line, spent_warning }
-import ./refusal
 import ./rehearsal { rehearse }
 import ./request_file
 import ./samples { Lateness }
 import ./schedule { ColdRest, Task }
-import ./search { Obstacle }
 import ./timetable
 
 fn did_line(step: Step) -> Text {
@@ -38,7 +38,7 @@ fn answer(baker: Baker, cold_rest: ColdRest, steps: [Step], now: Minute) -> Text
       + steps.reversed().map(did_line).join("")
   )
   found = planner.plans(request, [cold_rest]) catch Obstacle(obstacle) {
-    return refusal.explain(request, obstacle)
+    return advice.refusal(request, obstacle)
   }
 
   timetable.show(found[0])
@@ -160,9 +160,9 @@ fn expect_deserved(baker: Baker, cold_rest: ColdRest, steps: [Step], now: Minute
 
   warnings = text.cut_text(" Left where it is").0
   expect warnings.ends_with(". {spent_warning}") == was_spent(baker, steps)
-  advice = warnings.trim_suffix(" {spent_warning}")
+  before_warning = warnings.trim_suffix(" {spent_warning}")
   needs_counter = text.starts_with("There isn't time") and is_short_in_the_fridge(baker, steps, now)
-  expect advice.ends_with(". {counter_advice}") == needs_counter
+  expect before_warning.ends_with(". {counter_advice}") == needs_counter
   expect text.contains("counter") == needs_counter
 
   var bench = rehearse(baker, steps[..2])

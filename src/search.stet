@@ -6,6 +6,7 @@ import ./clock { Minute, Minutes, hour, week }
 import ./dough { Dough, Temperature, percent, step_minutes }
 import ./forecast { Batch, Forecast, Method, is_ready_to_bake, is_ready_to_shape }
 import ./kitchen { step_of }
+import ./obstacle { Obstacle }
 import ./openings { Openings }
 import ./penalty
 import ./plan
@@ -31,19 +32,6 @@ pub spec fn Draft.is_sound(self, request: Request) -> Bool {
   opaque
 
   Batch.of(request, @method) is some(batch) and plan.is_sound(request, batch, @times)
-}
-
-// What stopped the search, from the earliest stage to the latest.
-pub table Obstacle | advice: Str {
-  no_time_to_bake  | "You aren't free for long enough to preheat and bake. Try a wider `ready`."
-  unweighable      | "The recipe has too little flour or water to build a starter in whole grams."
-  no_ripe_starter  | "The starter can't be ripe when you're free to mix. Try an earlier `start`."
-  no_time_to_rise  | "The dough can't rise in time. Try an earlier `start` or a warmer spot."
-  overproofs       | "Any dough that rose in time would overproof. Free some hours, or keep it colder."
-}
-
-pub fn Obstacle.or_later(self, other: Obstacle) -> Obstacle {
-  if Int(other) > Int(self) { other } else { self }
 }
 
 // The best draft for each mixing time, best first. The obstacle matters only if there are none.

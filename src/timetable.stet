@@ -1,11 +1,11 @@
 // Words a plan for the baker.
 import unicode
+import ./advice
 import ./clock { show_hours }
 import ./dough { percent }
 import ./forecast { is_ready_to_shape }
 import ./plan { Plan }
 import ./schedule { Task, minutes_per_load, preheat_minutes }
-import ./unattended
 
 pub fn show(plan: Plan) -> Text {
   [headline(plan), tasks(plan), outlook(plan), totals(plan)].join("\n")
@@ -26,7 +26,7 @@ fn headline(plan: Plan) -> Text {
     clock.show_range(plan.windows.earliest.bake + until_cool, plan.windows.latest.bake + until_cool)
   loaves = plan.request.recipe.loaves.with_noun("loaf", "loaves")
   var text = "{loaves}, ready to cut {ready}\n{summary(plan)}\n"
-  if unattended.starter_warning(plan.request) is some(warning) { text.add("{warning}\n") }
+  if advice.starter_warning(plan.request) is some(warning) { text.add("{warning}\n") }
   text
 }
 

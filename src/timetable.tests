@@ -1,6 +1,7 @@
 import ./bakers { Baker }
 import ./clock { day, hour }
 import ./inspection
+import ./obstacle { Obstacle }
 import ./planner
 import ./printout { Window, number_before, rest_of_line }
 import ./recipe { Feeding, Jarful, Recipe }
@@ -8,7 +9,6 @@ import ./rehearsal
 import ./request { Request }
 import ./samples { Lateness, example_with, having_done, pick }
 import ./schedule { ColdRest }
-import ./search { Obstacle }
 
 fn expect_baking(baker: Baker, text: Str) {
   entries = printout.entries(text, baker.start)

@@ -1,4 +1,5 @@
-// What a mixed dough does if the baker does nothing more to it.
+// Forecasts a dough that's already mixed from the `did` lines alone, with no plan: how its starter
+// was at the mix, how it is at `start`, and what it does if the baker does nothing more to it.
 import ./clock { Minute, week }
 import ./dough { step_minutes }
 import ./forecast { Batch, Method, is_ready_to_shape, least_proof }
@@ -32,11 +33,9 @@ pub fn is_short_in_the_fridge(request: Request) -> Bool {
   }
 }
 
-// The model doesn't weaken a spent starter, so the baker has to be told.
-pub fn starter_warning(request: Request) -> Str? {
-  (batch, times) = try left_alone(request)
-  if not starter.is_past_its_peak(batch.starter_at(times, times.mix)) { return none }
-  "The starter was past its peak at the mix, so the dough may rise more slowly than forecast."
+pub fn had_spent_starter(request: Request) -> Bool {
+  (batch, times) = left_alone(request) else return false
+  starter.is_past_its_peak(batch.starter_at(times, times.mix))
 }
 
 // The first five-minute mark at which it's overproofed, unless that's over a week after `start`.

@@ -15,7 +15,7 @@ fn request_at(start: Str, lines: Str, changes: List<(Str, Str)> = []) -> Request
 
 fn refusal_of(request: Request) -> Text {
   _ = planner.plans(request, ColdRest.all) catch Obstacle(obstacle) {
-    return explain(request, obstacle)
+    return refusal(request, obstacle)
   }
 
   panic("there's a plan")
@@ -26,7 +26,7 @@ test "the scale's step is named only if it leaves no feeding to try" {
   expect planner.plans(request_at("Fri 18:00", "weigh to 5g", small), [:shaped]) succeeds
   expect refusal_of(request_at("Fri 18:00", "weigh to 50g", small))
     == "The recipe has too little flour or water to build a starter in steps of 50 g."
-  expect refusal_of(request_at("Sun 09:30", "weigh to 50g")) == Obstacle.no_ripe_starter.advice
+  expect refusal_of(request_at("Sun 09:30", "weigh to 50g")) == fresh_advice(:no_ripe_starter)
 }
 
 test "each way for a replan to fail has its own advice" {
@@ -44,7 +44,7 @@ test "each way for a replan to fail has its own advice" {
 
 test "a replan is never told to start earlier" {
   request = request_at("Sat 08:00", each(fed, mixed))
-  expect not explain(request, each(Obstacle.all)).contains("earlier")
+  expect not refusal(request, each(Obstacle.all)).contains("earlier")
 }
 
 test "`ready` has passed from the minute that it ends" {
@@ -54,7 +54,7 @@ test "`ready` has passed from the minute that it ends" {
 
 test "the time when the dough overproofs is given even if it has gone by" {
   request = request_at(each("Sat 07:30", "Sat 20:29", "Sun 07:00"), mixed)
-  expect explain(request, :overproofs).ends_with("passes 100% proof at Sat 20:30.")
+  expect refusal(request, :overproofs).ends_with("passes 100% proof at Sat 20:30.")
 }
 
 test "the time of overproofing is left out if it's over a week after `start`" {
@@ -66,7 +66,7 @@ test "the time of overproofing is left out if it's over a week after `start`" {
   expect at("Wed 00:00") < limit - week < at("Wed 24:00")
   for (early, is_given) in [(0, true), (1, false)] {
     request = request_at(clock.show(limit - early), chilled, cold)
-    expect explain(request, :no_time_to_bake).contains("Left where it is") == is_given
+    expect refusal(request, :no_time_to_bake).contains("Left where it is") == is_given
   }
 }
 
@@ -105,7 +105,7 @@ test "the time of overproofing can't be taken for another day's" (
 ) {
   request = chilled_until(at("Sat 17:00") + wait, fridge)
   limit = unattended.overproofs_at(request) else return
-  expect understood_limit(explain(request, obstacle), request.start) == limit
+  expect understood_limit(refusal(request, obstacle), request.start) == limit
 }
 
 test "from a day ahead, the time of overproofing is given in hours too, with halves up" {
@@ -116,7 +116,7 @@ test "from a day ahead, the time of overproofing is given in hours too, with hal
     (day + 30, ", which is 25 h after `start`."),
   )
   limit = unattended.overproofs_at(chilled_until(at("Sat 17:00"), 4)) else panic("it overproofs")
-  text = explain(chilled_until(limit - ahead, 4), :overproofs)
+  text = refusal(chilled_until(limit - ahead, 4), :overproofs)
   expect text.ends_with("{clock.show(limit)}{ending}")
 }
 
@@ -143,6 +143,6 @@ test "the counter is suggested only for a dough that's short of its rise in the 
     ("Sat 11:25", "did chill Sat 10:00\ndid shape Sat 11:00", false),
   )
   obstacle = each(Obstacle.all)
-  text = explain(request_at(start, mixed + lines), obstacle)
+  text = refusal(request_at(start, mixed + lines), obstacle)
   expect text.contains("counter") == (is_short and obstacle == :no_time_to_rise)
 }

@@ -1,11 +1,12 @@
-// Tells the baker why no plan fits, and what they can still do about it.
+// What the baker is told when a bake is in trouble: why no plan fits, what they can still do about
+// it, and that their starter was spent.
 import ./clock { Minute, day }
+import ./obstacle { Obstacle }
 import ./request { Request }
-import ./search { Obstacle }
 import ./unattended
 
-pub fn explain(request: Request, obstacle: Obstacle) -> Text {
-  if not request.done.has(:feed) { return fresh_advice(request, obstacle) }
+pub fn refusal(request: Request, obstacle: Obstacle) -> Text {
+  if not request.done.has(:feed) { return fresh_refusal(request, obstacle) }
   if request.ready.to <= request.start { return "`ready` has passed, so check `start`." }
   limit = unattended.overproofs_at(request)
   var text: Text = if limit is some(at) and at <= request.start {
@@ -16,7 +17,7 @@ pub fn explain(request: Request, obstacle: Obstacle) -> Text {
     replan_advice(obstacle)
   }
 
-  if unattended.starter_warning(request) is some(warning) { text.add(" {warning}") }
+  if starter_warning(request) is some(warning) { text.add(" {warning}") }
   if limit is some(at) {
     text.add(" Left where it is, the dough passes 100% proof at {when(at, request.start)}.")
   }
@@ -30,18 +31,26 @@ fn when(at: Minute, start: Minute) -> Text {
   "{clock.show(at)}, which is {clock.show_hours(at - start)} after `start`"
 }
 
-fn fresh_advice(request: Request, obstacle: Obstacle) -> Text {
+fn fresh_refusal(request: Request, obstacle: Obstacle) -> Text {
   if obstacle is :unweighable and request.weigh_to is some(step) {
     return "The recipe has too little flour or water to build a starter in steps of {step} g."
   }
 
-  obstacle.advice
+  fresh_advice(obstacle)
+}
+
+table fresh_advice(obstacle: Obstacle) -> Str {
+  :no_time_to_bake => "You aren't free for long enough to preheat and bake. Try a wider `ready`."
+  :unweighable     => "The recipe has too little flour or water to build a starter in whole grams."
+  :no_ripe_starter => "The starter can't be ripe when you're free to mix. Try an earlier `start`."
+  :no_time_to_rise => "The dough can't rise in time. Try an earlier `start` or a warmer spot."
+  :overproofs      => "Any dough that rose in time would overproof. Free some hours, or keep it colder."
 }
 
 // It's too late to begin sooner. Nor is a warmer or a colder spot suggested, since changing the
 // file's temperatures would change the forecast for the hours that have gone by.
 table replan_advice(obstacle: Obstacle) -> Str {
-  :no_time_to_bake or :unweighable => obstacle.advice
+  :no_time_to_bake or :unweighable => fresh_advice(obstacle)
   :no_ripe_starter                 => "The starter isn't ripe when you're free to mix. Free some hours or try a later `ready`, or if it's past its peak, feed it again and change the `did feed` line."
   :no_time_to_rise                 => "There isn't time for the dough to rise and for the tasks that are left. Try a later `ready`, or free some hours."
   :overproofs                      => "The dough would overproof before it could be baked. Free some hours, bring `ready` forward, or begin a new bake."
@@ -50,3 +59,9 @@ table replan_advice(obstacle: Obstacle) -> Str {
 // The one exception. More time is little help to a dough that was chilled too soon.
 const counter_advice =
   "It would rise faster on the counter, but no plan covers that, so you'd have to watch it."
+
+// The model doesn't weaken a spent starter, so a timetable or a refusal has to say so.
+pub fn starter_warning(request: Request) -> Str? {
+  if not unattended.had_spent_starter(request) { return none }
+  "The starter was past its peak at the mix, so the dough may rise more slowly than forecast."
+}
