@@ -1,6 +1,7 @@
 // What the baker is told when a bake is in trouble: why no plan fits, what they can still do about
 // it, and that their starter was spent.
 import ./clock { Minute, day }
+import ./dough { most_proof, percent }
 import ./obstacle { Obstacle }
 import ./request { Request }
 import ./unattended
@@ -19,7 +20,8 @@ pub fn refusal(request: Request, obstacle: Obstacle) -> Text {
 
   if starter_warning(request) is some(warning) { text.add(" {warning}") }
   if limit is some(at) {
-    text.add(" Left where it is, the dough passes 100% proof at {when(at, request.start)}.")
+    time = when(at, request.start)
+    text.add(" Left where it is, the dough passes {most_proof / percent}% proof at {time}.")
   }
 
   text

@@ -1,6 +1,6 @@
 // Follows many doughs at once, from one task to the next. They may have had it at different times.
 import ./clock { Minute }
-import ./dough { Dough, Spread, percent }
+import ./dough { Dough, Spread, most_proof }
 import ./forecast { Batch, Step, is_ready_to_bake, least_proof }
 import ./kitchen { step_of }
 import ./schedule { Task, Times, preheat_minutes }
@@ -90,5 +90,5 @@ pub fn Course.may_bake(self, bake: Minute, at_shaping: Dough) -> Bool {
   // A loaf that's ready gains at least what the slowest does, while it waits for the oven.
   gain = last.slowest.proof - first.slowest.proof
   is_ready_to_bake(first.fastest, at_shaping)
-    and max(first.slowest.proof, least_proof) + gain <= 100 * percent
+    and max(first.slowest.proof, least_proof) + gain <= most_proof
 }

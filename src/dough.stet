@@ -31,7 +31,10 @@ pub data Dough {
   gas: Level = 0,    // trapped, by the dough's own volume, so 100% has doubled it
 }
 
-pub fn Dough.is_overproofed(self) -> Bool { @proof > 100 * percent }
+// All of the gluten's strength is used up here.
+pub const most_proof = 100 * percent
+
+pub fn Dough.is_overproofed(self) -> Bool { @proof > most_proof }
 
 pub spec fn Dough.is_no_further_than(self, other: Dough) -> Bool {
   @temperature <= other.temperature

@@ -229,7 +229,9 @@ pub fn Batch.forecast(self, times: Times) -> Forecast {
   }
 }
 
-pub fn is_ready_to_shape(dough: Dough) -> Bool { dough.gas >= 35 * percent }
+pub const least_rise = 35 * percent
+
+pub fn is_ready_to_shape(dough: Dough) -> Bool { dough.gas >= least_rise }
 
 pub const least_proof = 65 * percent
 

@@ -2,8 +2,8 @@
 import unicode
 import ./advice
 import ./clock { show_hours }
-import ./dough { percent }
-import ./forecast { is_ready_to_shape }
+import ./dough { most_proof, percent }
+import ./forecast { is_ready_to_shape, least_rise }
 import ./plan { Plan }
 import ./schedule { Task, minutes_per_load, preheat_minutes }
 
@@ -98,7 +98,11 @@ fn instructions(plan: Plan, task: Task) -> List<Text> {
 fn folding_instructions(plan: Plan, fold: Task) -> List<Text> {
   times = plan.windows.middle()
   has_risen = is_ready_to_shape(plan.batch.dough_at(times, times.at(fold)))
-  if has_risen { ["skip this if the dough has already risen by 35%"] } else { [] }
+  if has_risen {
+    ["skip this if the dough has already risen by {least_rise / percent}%"]
+  } else {
+    []
+  }
 }
 
 fn shaping_instructions(plan: Plan) -> List<Text> {
@@ -128,7 +132,7 @@ fn outlook(plan: Plan) -> Text {
   worst = plan.batch.worst_case(plan.windows)
   """
     At the oven it should be {loaf.proof / percent}% proofed, with a pH of {loaf.ph().to_fixed(1)}. No choice of times
-    in these windows takes it past {worst.proof.ceil_div(percent)}%, and over 100% is overproofed.
+    in these windows takes it past {worst.proof.ceil_div(percent)}%, and over {most_proof / percent}% is overproofed.
 
     """
 }
