@@ -1,4 +1,4 @@
-import ./samples { at, classic, classic_times, example_with, having_done, usual_feed }
+import ./samples { at, classic, classic_times, example_with, having_done, under_way, usual_feed }
 
 const exact = Windows.exactly(classic_times)
 
@@ -52,7 +52,7 @@ test "a window is refused if only its far end overproofs" {
 fn careless(start: Str = "Sat 18:00") -> Request {
   done =
     having_done([("Sat 04:00", usual_feed), ("Sat 07:03", :mix(24_500)), ("Sat 12:01", :shape)])
-  Request { ..example_with([("Fri 18:00", start)]), done }
+  under_way(example_with([("Fri 18:00", start)]), done)
 }
 
 const as_mixed = Method { build: none, water: 24_500, cold_rest: :shaped }

@@ -7,19 +7,52 @@ import ./recipe { Build, Count, Recipe, WeighingStep, Weights }
 import ./schedule { ColdRest, Routine, Task }
 import ./starter { Starter }
 import ./thermometer { Scale }
+import ./unattended
 
-pub data Request {
+// `has_risen` follows from the rest, so only `Request.new` makes one, and none can be changed.
+pub type Request {
+  pub readonly recipe: Recipe,
+  pub readonly oven_loads: Count,
+  pub readonly starter: Starter,
+  pub readonly kitchen: Kitchen,
+  pub readonly scale: Scale,
+  pub readonly diary: Diary,
+  pub readonly start: Minute,  // Nothing is planned before this.
+  pub readonly ready: Period,  // The bread is cool enough to cut in this period, or as it ends.
+  pub readonly weigh_to: WeighingStep?,
+  pub readonly done: Done,
+  pub readonly has_risen: Bool,  // The dough is mixed, and has risen enough to shape at `start`.
+}
+
+pub fn Request.new(
   recipe: Recipe,
   oven_loads: Count,
   starter: Starter,
   kitchen: Kitchen,
   scale: Scale,
-  diary: Diary,
-  start: Minute,  // Nothing is planned before this.
-  ready: Period,  // The bread becomes cool enough to cut in this period, or just as it ends.
-  weigh_to: WeighingStep? = none,
-  done: Done = done.nothing,
-  has_risen: Bool = false,  // The dough is mixed, and has risen enough to shape at `start`.
+  take diary: Diary,
+  start: Minute,
+  ready: Period,
+  weigh_to: WeighingStep?,
+  done: Done,
+) -> Request {
+  var request = Request {
+    recipe,
+    oven_loads,
+    starter,
+    kitchen,
+    scale,
+    diary,
+    start,
+    ready,
+    weigh_to,
+    done,
+    has_risen: false,
+  }
+
+  // The forecast takes a Request, but doesn't depend on this field, which only drops folds.
+  request.has_risen = unattended.has_risen(request)
+  request
 }
 
 pub fn Request.beginning(self) -> Minute { @done.at(:feed) else @start }

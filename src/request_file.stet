@@ -9,7 +9,6 @@ import ./recipe { Count, Feeding, Grams, Recipe, Shortage, SomeGrams, WeighingSt
 import ./request { Request }
 import ./starter { TimedRise }
 import ./thermometer { Scale, read_temperature }
-import ./unattended
 
 pub const example: Str = embed "example.txt"
 
@@ -189,7 +188,7 @@ fn Form.finish(self) -> Request {
   start = @start else fail Mistake.missing(:start)
   ready = @ready else fail Mistake.missing(:ready)
   done = did_lines.put_in_order(@did, start, recipe, rise.feeding)
-  request = Request {
+  Request(
     recipe,
     oven_loads: @loaves.ceil_div(@oven_holds else @loaves),
     starter: rise.calibrate() else fail Mistake.impossible_rise,
@@ -200,9 +199,7 @@ fn Form.finish(self) -> Request {
     ready: ready.first_to_end_after(done.at(:feed) else start),
     weigh_to: @weigh_to,
     done,
-  }
-
-  Request { ..request, has_risen: unattended.has_risen(request) }
+  )
 }
 
 fn read_grams(word: Str) -> Grams? { Grams.of(try word.trim_suffix("g").parse_digits(10)) }

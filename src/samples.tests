@@ -37,6 +37,14 @@ pub fn having_done(deeds: [(Str, Deed)]) -> Done {
   so_far
 }
 
+// The same request, but with those tasks done.
+pub fn under_way(request: Request, done: Done) -> Request {
+  Request(
+    request.recipe, request.oven_loads, request.starter, request.kitchen, request.scale,
+    request.diary, request.start, request.ready, request.weigh_to, done,
+  )
+}
+
 // The way that most books make bread, at times that suit the example.
 pub const classic = Method {
   build: Build { share: 20, dilution: 21 },

@@ -1,6 +1,6 @@
 import ./done { Deed }
 import ./plan { Plan }
-import ./samples { at, example_with, having_done, usual_feed }
+import ./samples { at, example_with, having_done, under_way, usual_feed }
 import ./schedule { Windows }
 
 test "every draft is a safe plan, and makes good bread" {
@@ -50,7 +50,7 @@ const saturday: [(Str, Deed); 6] = [
 test "however much is done, every draft keeps it and is a safe plan" {
   deeds = saturday[..each(1..=6)]
   start = deeds[deeds.size - 1].0
-  request = Request { ..example_with([("Fri 18:00", start)]), done: having_done(deeds) }
+  request = under_way(example_with([("Fri 18:00", start)]), having_done(deeds))
   drafts = search(request, :shaped).drafts
   expect not drafts.is_empty()
   for draft in drafts {
@@ -61,6 +61,6 @@ test "however much is done, every draft keeps it and is a safe plan" {
 }
 
 test "there's no draft with a cold rest that's ruled out" {
-  request = Request { ..example_with([("Fri 18:00", "Sat 18:00")]), done: having_done(saturday) }
+  request = under_way(example_with([("Fri 18:00", "Sat 18:00")]), having_done(saturday))
   expect search(request, each(:skip, :bulk)).drafts.is_empty()
 }

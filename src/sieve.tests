@@ -7,7 +7,7 @@ import ./forecast { Method }
 import ./plain_search { PlainSearch }
 import ./recipe { Jarful }
 import ./rehearsal { Bench }
-import ./request { Request }
+import ./samples { under_way }
 import ./schedule { ColdRest }
 
 // A bake whose starter was fed at `start`, and is mixed at each mark for a while, ripe or not.
@@ -15,7 +15,7 @@ data Trial { baker: Baker, cold_rest: ColdRest, waters: List<Int>, mixes: List<M
 
 fn Trial.sifted(self) -> Set<Mark> {
   feed = Deed.feed(Jarful { seed: 20, flour: 40, water: 40 })
-  request = Request { ..@baker.request(), done: done.nothing.then(feed, @baker.start) }
+  request = under_way(@baker.request(), done.nothing.then(feed, @baker.start))
   batches = @waters.map(water => {
     method = Method { build: none, water: Temperature(water * degree), cold_rest: @cold_rest }
     Batch.of(request, method) else panic("it can be weighed")

@@ -6,8 +6,7 @@ import ./planner
 import ./printout { Window, number_before, rest_of_line }
 import ./recipe { Feeding, Jarful, Recipe }
 import ./rehearsal
-import ./request { Request }
-import ./samples { Lateness, example_with, having_done, pick }
+import ./samples { Lateness, example_with, having_done, pick, under_way }
 import ./schedule { ColdRest }
 
 fn expect_baking(baker: Baker, text: Str) {
@@ -166,7 +165,7 @@ test "water that's printed in Fahrenheit is the water that was forecast" {
 test "a done task has its time and no instructions, and its share is rounded with halves up" {
   (water, share) = each((84, 20), (85, 21))
   done = having_done([("Fri 21:13", :feed(Jarful { seed: 40, flour: 80, water }))])
-  request = Request { ..example_with([("Fri 18:00", "Fri 22:00")]), done }
+  request = under_way(example_with([("Fri 18:00", "Fri 22:00")]), done)
   text = show(planner.plans(request, [:shaped])[0])
   expect text.contains("\n{share}% starter, ") and not text.contains("Be on time")
   expect text.contains("\nFri 21:13        Feed the starter (done)\nSat ")
