@@ -1,10 +1,10 @@
 // What the baker asks for.
-import ./clock { Minute, Period }
+import ./clock { Minute, Period, week }
 import ./diary { Diary }
 import ./done { Done }
 import ./kitchen { Kitchen }
 import ./recipe { Build, Count, Recipe, WeighingStep, Weights }
-import ./schedule { ColdRest, Routine, Task }
+import ./schedule { ColdRest, Routine, Task, Times }
 import ./starter { Starter }
 import ./thermometer { Scale }
 import ./unattended
@@ -56,6 +56,13 @@ pub fn Request.new(
 }
 
 pub fn Request.beginning(self) -> Minute { @done.at(:feed) else @start }
+
+// A forecast needs a time for every task, so one that's dropped or isn't decided yet is "parked"
+// here. No forecast runs past this time, so the dough is left as it is.
+pub fn Request.parking_time(self) -> Minute { max(@ready.to, @start + week) }
+
+// The tasks that are done are at their times, and the rest are parked.
+pub fn Request.parked_times(self) -> Times { Times.all_at(@parking_time()).with_done(@done) }
 
 pub fn Request.routine(self, cold_rest: ColdRest) -> Routine {
   drops_folds = @done.is_past_folding() or @has_risen

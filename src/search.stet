@@ -121,7 +121,7 @@ fn hopeful_marks(openings: Openings, mixes: [Minute]) -> Set<Mark>? {
 
 fn mix_at(openings: Openings, batch: Batch, at: Minute) -> Mix? {
   done = openings.request.done
-  times = Times.all_at(at).with_done(done)
+  times = Times { ..openings.request.parked_times(), mix: at }
   if not (done.has(:mix) or starter.is_ripe(batch.starter_at(times, at))) { return none }
   soonest = try fold_choices(openings, openings.routine, at).first()
   Mix { at, water: batch.method.water, dough: batch.dough_at(times, at), rested: soonest.rested }
@@ -145,7 +145,7 @@ fn fold_choices(openings: Openings, routine: Routine, mix: Minute) -> List<Folds
 // Returns the fold's time, and the soonest for the next task. A dropped one is parked.
 fn place_fold(openings: Openings, fold: Task, from: Minute, slack: Minutes) -> (Minute, Minute)? {
   routine = openings.routine
-  if not routine.has(fold) { return (openings.request.ready.to, from) }
+  if not routine.has(fold) { return (openings.request.parking_time(), from) }
   at = routine.done.at(fold) else try openings.next(fold, (from + slack).round_up(step_minutes))
   (at, at + routine.gap(fold))
 }
@@ -176,7 +176,7 @@ fn Outcome.to_beat(self) -> Int { @best?.penalty else Int.max_value() }
 
 fn Outcome.reach(edit self, obstacle: Obstacle) { @obstacle = @obstacle.or_later(obstacle) }
 
-// A bake that's decided up to `now`. The tasks that are still to come are parked at the deadline.
+// A bake that's decided up to `now`. The tasks that are still to come are parked.
 data Progress { times: Times, now: Minute, dough: Dough, next_task_from: Minute }
 
 fn Attempt.run(self) -> Outcome {
@@ -218,7 +218,7 @@ fn Attempt.feedings(self, edit outcome: Outcome) -> List<Fed> {
   method = Method { build: none, water: done.water else waters[0], cold_rest: @routine.cold_rest }
   batch = Batch.of(@request, method) else return []
   outcome.reach(:no_ripe_starter)
-  times = Times { ..Times.all_at(@request.ready.to), mix: @mix }.with_done(done)
+  times = Times { ..@request.parked_times(), mix: @mix }
   jar = batch.starter_at(times, @mix)
   can_mix = done.has(:mix) or (times.feed + @routine.gap(:feed) <= @mix and starter.is_ripe(jar))
   if can_mix { [Fed { method, times, jar }] } else { [] }
@@ -243,7 +243,7 @@ fn Attempt.best_feeding(self, share: Share, edit outcome: Outcome) -> Fed? {
     for age in @routine.gap(:feed)..=@patience by step_minutes {
       feed = @mix - age
       if not is_worth_trying(@openings, :feed, feed) { continue }
-      times = Times { ..Times.all_at(@request.ready.to), feed, mix: @mix }
+      times = Times { ..@request.parked_times(), feed, mix: @mix }
       jar = batch.starter_at(times, @mix)
       if starter.is_past_its_peak(jar) { break }
       if starter.is_ripe(jar) { ripe.push(Fed { method, times, jar }) }

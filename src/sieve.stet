@@ -30,7 +30,7 @@ pub fn hopeful_marks(openings: Openings, batch: Batch, mixes: [List<Mix>]) -> Li
   (firsts, seconds) = (marks_for(openings, first), marks_for(openings, second))
   bakes = marks_for(openings, :bake)
   if firsts.is_empty() or seconds.is_empty() or bakes.is_empty() { return [] }
-  sieve = Sieve { batch, first, second, bakes, parked: Times.all_at(openings.request.ready.to) }
+  sieve = Sieve { batch, first, second, bakes, parked: openings.request.parked_times() }
 
   jobs = mixes.flat_map(of_one_water => of_one_water.chunks(coarse_marks).map(job => copy job))
   leads = parallel.map(jobs, job => sieve.sift_by_time(job, firsts, seconds)).join([])

@@ -7,14 +7,14 @@ import ./request { Request }
 import ./schedule { ColdRest, Times }
 import ./starter
 
-// The tasks that aren't done are put off until a week after `start`.
+// Returns none if it isn't mixed.
 fn left_alone(request: Request) -> (Batch, Times)? {
   water = try request.done.water
   cold_rest = ColdRest.all.first_where(each => request.done.allows(each))
     else panic("what's done is how some order begins")
   batch = Batch.of(request, Method { build: none, water, cold_rest })
     else panic("the feeding's weights were checked when they were read")
-  (batch, Times.all_at(request.start + week).with_done(request.done))
+  (batch, request.parked_times())
 }
 
 pub fn has_risen(request: Request) -> Bool {

@@ -50,7 +50,7 @@ spec fn Attempt.advances(
 // The task is done or still parked, and the dough is the one that the forecast gives.
 spec fn Attempt.awaits(self, progress: Progress, task: Task, batch: Batch) -> Bool {
   task is :shape | :chill | :bake
-    and progress.times.at(task) == (@routine.done.at(task) else @request.ready.to)
+    and progress.times.at(task) == (@routine.done.at(task) else @request.parking_time())
     and progress.now <= (@routine.done.at(task) else progress.next_task_from)
     and batch.predicts(progress.dough, progress.times, progress.now)
 }
@@ -63,10 +63,7 @@ spec fn Attempt.is_about(self, batch: Batch) -> Bool {
 
 spec fn Attempt.can_feed(self, fed: Fed) -> Bool {
   fed.method.cold_rest == @routine.cold_rest
-    and fed.times
-      == Times { ..Times.all_at(@request.ready.to), feed: fed.times.feed, mix: @mix }.with_done(
-        @request.done
-      )
+    and fed.times == Times { ..@request.parked_times(), feed: fed.times.feed, mix: @mix }
     and @begins(fed.times)
     and Batch.of(@request, fed.method) is some(batch)
     and @can_mix(batch, fed.times)
