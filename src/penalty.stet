@@ -1,7 +1,8 @@
 // What makes one safe plan better than another. A lower penalty is better.
-import ./clock { Minutes }
+import ./clock { Minutes, week }
 import ./dough { Dough, degree, percent }
 import ./forecast { Forecast, Method }
+import ./openings { Openings }
 import ./schedule { Task, Times }
 
 // A window this wide is as forgiving as anyone needs.
@@ -21,6 +22,33 @@ fn miss(actual: Int, ideal: Int, tolerable: Int) -> Int {
 pub fn of_window(task: Task, width: Minutes) -> Int {
   ample = ample_width(task)
   miss(min(width, ample), ample, 90) + miss(min(width, 30), 30, 20)
+}
+
+// Guesses how narrow the windows around exact times will be. Neighboring tasks share the slack
+// between them.
+pub fn of_crowding(openings: Openings, times: Times) -> Int {
+  routine = openings.routine
+  tasks = routine.tasks()
+  var total = 0, slack_before = week
+  for i, task in tasks {
+    slack_after = if tasks.get(i + 1) is some(next) {
+      (times.at(next) - times.at(task) - routine.gap(task)) / 2
+    } else {
+      week
+    }
+
+    // A task that's done needs no window, so the next one has all of the slack.
+    if routine.done.has(task) {
+      slack_before = 2 * slack_after
+      continue
+    }
+
+    leeway = openings.leeway(task, times.at(task)) else panic("each task was put where it fits")
+    total += of_window(task, min(leeway.earlier, slack_before) + min(leeway.later, slack_after))
+    slack_before = slack_after
+  }
+
+  total
 }
 
 // Folds do the most good in the first few hours.

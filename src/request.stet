@@ -88,3 +88,11 @@ pub spec fn Request.permits(self, routine: Routine, task: Task, at: Minute) -> B
     and @diary.spares(at, routine.minutes(task))
     and if task is :bake { @ready.from <= at + routine.gap(:bake) <= @ready.to }
 }
+
+// The task was done then, or it's dropped, or it could start then.
+pub spec fn Request.can_be_at(self, routine: Routine, task: Task, at: Minute) -> Bool {
+  match routine.done.at(task) {
+    some(began) => at == began
+    none => not routine.has(task) or @permits(routine, task, at)
+  }
+}

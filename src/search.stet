@@ -2,8 +2,9 @@
 // bread. A draft has exact times, and is only a proposal until plan.stet accepts it. A task that's
 // done has just one choice, which is how it was done.
 import parallel
-import ./clock { Minute, Minutes, hour, week }
+import ./clock { Minute, Minutes, hour }
 import ./dough { Dough, Temperature, percent, step_minutes }
+import ./folds { Folds }
 import ./forecast { Batch, Forecast, Method, is_ready_to_bake, is_ready_to_shape }
 import ./kitchen { step_of }
 import ./obstacle { Obstacle }
@@ -72,8 +73,18 @@ fn search_within(request: Request, cold_rest: ColdRest, patience: Minutes, grid:
   mixes = mix_choices(openings, grid)
   hopeful = if grid is :every_mark { hopeful_marks(openings, mixes) } else { none }
   outcomes = parallel.map(mixes, mix => {
-    folds = fold_choices(openings, routine, mix)
-    Attempt { request, openings, routine, patience, grid, hopeful, last_chances, mix, folds }.run()
+    spacings = folds.choices(openings, mix)
+    Attempt {
+      request,
+      openings,
+      routine,
+      patience,
+      grid,
+      hopeful,
+      last_chances,
+      mix,
+      folds: spacings,
+    }.run()
   })
 
   var obstacle = Obstacle.unweighable
@@ -87,7 +98,7 @@ fn is_worth_trying(openings: Openings, task: Task, at: Minute) -> Bool {
 }
 
 fn mix_choices(openings: Openings, grid: Grid) -> List<Minute> {
-  claim every mix in result { can_be_at(openings.request, openings.routine, :mix, mix) }
+  claim every mix in result { openings.request.can_be_at(openings.routine, :mix, mix) }
 
   if openings.routine.done.at(:mix) is some(mixed) { return [mixed] }
   var mixes = List<Minute>()
@@ -123,31 +134,8 @@ fn mix_at(openings: Openings, batch: Batch, at: Minute) -> Mix? {
   done = openings.request.done
   times = Times { ..openings.request.parked_times(), mix: at }
   if not (done.has(:mix) or starter.is_ripe(batch.starter_at(times, at))) { return none }
-  soonest = try fold_choices(openings, openings.routine, at).first()
+  soonest = try folds.choices(openings, at).first()
   Mix { at, water: batch.method.water, dough: batch.dough_at(times, at), rested: soonest.rested }
-}
-
-// The dough can be shaped or chilled from `rested` on.
-data Folds { first: Minute, second: Minute, rested: Minute }
-
-// Ways to space the folds, from the soonest to the most relaxed.
-fn fold_choices(openings: Openings, routine: Routine, mix: Minute) -> List<Folds> {
-  proved require routine == openings.routine
-  claim every folds in result { folds.can_follow(mix, openings.request, routine) }
-
-  [(0, 0), (15, 10), (30, 20), (45, 30)].filter_map(((first_slack, second_slack)) => {
-    (first, next_from) = try place_fold(openings, :first_fold, mix + routine.gap(:mix), first_slack)
-    (second, rested) = try place_fold(openings, :second_fold, next_from, second_slack)
-    some(Folds { first, second, rested })
-  })
-}
-
-// Returns the fold's time, and the soonest for the next task. A dropped one is parked.
-fn place_fold(openings: Openings, fold: Task, from: Minute, slack: Minutes) -> (Minute, Minute)? {
-  routine = openings.routine
-  if not routine.has(fold) { return (openings.request.parking_time(), from) }
-  at = routine.done.at(fold) else try openings.next(fold, (from + slack).round_up(step_minutes))
-  (at, at + routine.gap(fold))
 }
 
 // The search from one mixing time.
@@ -164,7 +152,7 @@ type Attempt {
 }
   claim @openings.request == @request and @openings.routine == @routine
   claim @routine == @request.routine(@routine.cold_rest)
-  claim can_be_at(@request, @routine, :mix, @mix)
+  claim @request.can_be_at(@routine, :mix, @mix)
   claim every task: Task {
     @last_chances.at(task) <= @request.ready.to - @routine.gap(:bake)
   }
@@ -400,7 +388,7 @@ fn Attempt.keep_if_best(
   if for_bread >= outcome.to_beat() { return }
   times = @with_folds(unfolded)
   proof folds_complete_a_draft(self, batch, unfolded, times)
-  total = for_bread + penalty.of_folds(times) + @crowding(times)
+  total = for_bread + penalty.of_folds(times) + penalty.of_crowding(@openings, times)
   if total < outcome.to_beat() { outcome.best = Draft { method, times, penalty: total } }
 }
 
@@ -412,32 +400,4 @@ fn Attempt.with_folds(self, times: Times) -> Times {
   in_time = @folds.filter(each => each.rested <= min(times.shape, times.chill))
   choices = in_time.map(each => Times { ..times, first_fold: each.first, second_fold: each.second })
   choices.min_by(penalty.of_folds) else panic("room was left for the soonest folds")
-}
-
-// Guesses how narrow the windows will be. Neighboring tasks share the slack between them.
-fn Attempt.crowding(self, times: Times) -> Int {
-  tasks = @routine.tasks()
-  var total = 0, slack_before = week
-  for i, task in tasks {
-    slack_after = if tasks.get(i + 1) is some(next) {
-      (times.at(next) - times.at(task) - @routine.gap(task)) / 2
-    } else {
-      week
-    }
-
-    // A task that's done needs no window, so the next one has all of the slack.
-    if @routine.done.has(task) {
-      slack_before = 2 * slack_after
-      continue
-    }
-
-    leeway = @openings.leeway(task, times.at(task)) else panic("each task was put where it fits")
-    total += penalty.of_window(
-      task,
-      min(leeway.earlier, slack_before) + min(leeway.later, slack_after),
-    )
-    slack_before = slack_after
-  }
-
-  total
 }

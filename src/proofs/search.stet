@@ -1,30 +1,6 @@
 // Why every draft keeps the rules: what's known of a bake after each stage of the search.
 part of search
 
-// The task was done then, or it's dropped, or it could start then.
-spec fn can_be_at(request: Request, routine: Routine, task: Task, at: Minute) -> Bool {
-  match routine.done.at(task) {
-    some(began) => at == began
-    none => not routine.has(task) or request.permits(routine, task, at)
-  }
-}
-
-spec fn Folds.can_follow(self, mix: Minute, request: Request, routine: Routine) -> Bool {
-  (after_mix, after_first) = (mix + routine.gap(:mix), @first + routine.gap(:first_fold))
-  (not routine.is_left(:first_fold) or after_mix <= @first)
-    and (not routine.is_left(:second_fold) or after_first <= @second)
-    and can_be_at(request, routine, :first_fold, @first)
-    and can_be_at(request, routine, :second_fold, @second)
-    and @rested
-      == if routine.has(:second_fold) {
-        @second + routine.gap(:second_fold)
-      } else if routine.has(:first_fold) {
-        after_first
-      } else {
-        after_mix
-      }
-}
-
 spec fn Outcome.is_sound(self, request: Request) -> Bool {
   if @best is some(draft) { draft.is_sound(request) }
 }
@@ -40,7 +16,7 @@ spec fn Attempt.advances(
   at = after.times.at(task)
   (@routine.done.has(task)
       or before.next_task_from <= at <= @request.ready.to - @routine.gap(:bake))
-    and can_be_at(@request, @routine, task, at)
+    and @request.can_be_at(@routine, task, at)
     and after.times.differ_only_in(task, before.times)
     and after.now == (if task is :bake { at + schedule.preheat_minutes } else { at })
     and after.next_task_from == at + @routine.gap(task)
@@ -77,7 +53,7 @@ spec fn Attempt.begins(self, times: Times) -> Bool {
   times.mix == @mix
     and times.keep(@request.done)
     and (@request.done.has(:mix) or times.feed + @routine.gap(:feed) <= @mix)
-    and can_be_at(@request, @routine, :feed, times.feed)
+    and @request.can_be_at(@routine, :feed, times.feed)
 }
 
 spec fn Attempt.can_fold_by(self, at: Minute) -> Bool {
@@ -92,7 +68,7 @@ spec fn Attempt.lacks_only_folds(self, batch: Batch, times: Times) -> Bool {
     and @begins(times)
     and @can_mix(batch, times)
     and @can_fold_by(min(times.shape, times.chill))
-    and [Task.shape, :chill, :bake].all(task => can_be_at(@request, @routine, task, times.at(task)))
+    and [Task.shape, :chill, :bake].all(task => @request.can_be_at(@routine, task, times.at(task)))
     and match @routine.cold_rest {
       :skip => shaped <= times.bake
       :shaped => (@request.done.has(:chill) or shaped <= times.chill) and chilled <= times.bake
