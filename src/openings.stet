@@ -92,3 +92,8 @@ pub fn Openings.last_chances(self) -> Times {
 pub fn Openings.is_at_edge(self, task: Task, at: Minute) -> Bool {
   @leeway(task, at) is some(leeway) and min(leeway.earlier, leeway.later) < step_minutes
 }
+
+// The usual search feeds and mixes only at such an edge, or on a half hour.
+pub fn Openings.is_worth_trying(self, task: Task, at: Minute) -> Bool {
+  @is_at_edge(task, at) or (at % 30 == 0 and @fit(task, at))
+}

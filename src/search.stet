@@ -4,6 +4,7 @@
 import parallel
 import ./clock { Minute, Minutes, hour }
 import ./dough { Dough, Temperature, percent, step_minutes }
+import ./feedings
 import ./folds { Folds }
 import ./forecast { Batch, Forecast, Method, is_ready_to_bake, is_ready_to_shape }
 import ./kitchen { step_of }
@@ -11,17 +12,13 @@ import ./obstacle { Obstacle }
 import ./openings { Openings }
 import ./penalty
 import ./plan
-import ./recipe { Build, Dilution, Share }
 import ./request { Request }
 import ./schedule { ColdRest, Routine, Task, Times }
 import ./sieve { Mark, Mix }
-import ./starter
 
 part proofs/search
 
-// The usual choices come first, since a good draft lets the search skip worse ones.
-const shares: [Share; 7] = [20, 15, 25, 10, 30, 5, 40]
-const dilutions: [Dilution; 4] = [3, 5, 11, 21]  // From 1:1:1 to 1:10:10.
+// The usual waters come first, since a good draft lets the search skip worse ones.
 const waters: [Temperature; 5] = [24_000, 30_000, 18_000, 36_000, 12_000]
 
 // Longer waits make the search slow, so they're only tried when nothing else fits.
@@ -69,6 +66,7 @@ fn search_within(request: Request, cold_rest: ColdRest, patience: Minutes, grid:
     return Findings { drafts: [], obstacle: :no_time_to_bake }
   }
 
+  if not feedings.can_weigh(openings) { return Findings { drafts: [], obstacle: :unweighable } }
   last_chances = openings.last_chances()
   mixes = mix_choices(openings, grid)
   hopeful = if grid is :every_mark { hopeful_marks(openings, mixes) } else { none }
@@ -87,14 +85,10 @@ fn search_within(request: Request, cold_rest: ColdRest, patience: Minutes, grid:
     }.run()
   })
 
-  var obstacle = Obstacle.unweighable
+  var obstacle = Obstacle.no_ripe_starter
   for outcome in outcomes { obstacle = obstacle.or_later(outcome.obstacle) }
   drafts = outcomes.filter_map(outcome => outcome.best)
   Findings { drafts: drafts.sorted_by(draft => draft.penalty), obstacle }
-}
-
-fn is_worth_trying(openings: Openings, task: Task, at: Minute) -> Bool {
-  openings.is_at_edge(task, at) or (at % 30 == 0 and openings.fit(task, at))
 }
 
 fn mix_choices(openings: Openings, grid: Grid) -> List<Minute> {
@@ -104,7 +98,7 @@ fn mix_choices(openings: Openings, grid: Grid) -> List<Minute> {
   var mixes = List<Minute>()
   for at in openings.start..openings.request.ready.to by step_minutes {
     is_tried = match grid {
-      :some_marks => is_worth_trying(openings, :mix, at)
+      :some_marks => openings.is_worth_trying(:mix, at)
       :every_mark => openings.fit(:mix, at)
     }
 
@@ -131,11 +125,14 @@ fn hopeful_marks(openings: Openings, mixes: [Minute]) -> Set<Mark>? {
 }
 
 fn mix_at(openings: Openings, batch: Batch, at: Minute) -> Mix? {
-  done = openings.request.done
-  times = Times { ..openings.request.parked_times(), mix: at }
-  if not (done.has(:mix) or starter.is_ripe(batch.starter_at(times, at))) { return none }
+  fed = try feedings.as_done(openings.request, batch, at)
   soonest = try folds.choices(openings, at).first()
-  Mix { at, water: batch.method.water, dough: batch.dough_at(times, at), rested: soonest.rested }
+  Mix {
+    at,
+    water: batch.method.water,
+    dough: batch.dough_at(fed.times, at),
+    rested: soonest.rested,
+  }
 }
 
 // The search from one mixing time.
@@ -158,7 +155,7 @@ type Attempt {
   }
   claim every folds in @folds { folds.can_follow(@mix, @request, @routine) }
 
-type Outcome { best: Draft? = none, obstacle: Obstacle = :unweighable }
+type Outcome { best: Draft? = none, obstacle: Obstacle = :no_ripe_starter }
 
 fn Outcome.to_beat(self) -> Int { @best?.penalty else Int.max_value() }
 
@@ -171,7 +168,7 @@ fn Attempt.run(self) -> Outcome {
   claim result.is_sound(@request)
 
   var outcome = Outcome {}
-  for fed in @feedings(edit outcome) {
+  for fed in feedings.choices(@openings, @mix, @patience) {
     invariant outcome.is_sound(@request)
 
     outcome.reach(:no_time_to_rise)
@@ -193,62 +190,13 @@ fn Attempt.run(self) -> Outcome {
   outcome
 }
 
-data Fed { method: Method, times: Times, jar: Dough }
-
-fn Attempt.feedings(self, edit outcome: Outcome) -> List<Fed> {
-  claim every fed in result { @can_feed(fed) }
-
-  done = @request.done
-  if not done.has(:feed) {
-    return shares.filter_map(share => @best_feeding(share, edit outcome))
-  }
-
-  method = Method { build: none, water: done.water else waters[0], cold_rest: @routine.cold_rest }
-  batch = Batch.of(@request, method) else return []
-  outcome.reach(:no_ripe_starter)
-  times = Times { ..@request.parked_times(), mix: @mix }
-  jar = batch.starter_at(times, @mix)
-  can_mix = done.has(:mix) or (times.feed + @routine.gap(:feed) <= @mix and starter.is_ripe(jar))
-  if can_mix { [Fed { method, times, jar }] } else { [] }
-}
-
-// The feeding that has the starter nearest its peak at the mix, with room for a window.
-fn Attempt.best_feeding(self, share: Share, edit outcome: Outcome) -> Fed? {
-  claim if result is some(fed) { @can_feed(fed) }
-
-  var ripe = List<Fed>()
-  for dilution in dilutions {
-    invariant every fed in ripe { @can_feed(fed) }
-
-    method = Method {
-      build: Build { share, dilution },
-      water: waters[0],
-      cold_rest: @routine.cold_rest,
-    }
-
-    batch = Batch.of(@request, method) else continue
-    outcome.reach(:no_ripe_starter)
-    for age in @routine.gap(:feed)..=@patience by step_minutes {
-      feed = @mix - age
-      if not is_worth_trying(@openings, :feed, feed) { continue }
-      times = Times { ..@request.parked_times(), feed, mix: @mix }
-      jar = batch.starter_at(times, @mix)
-      if starter.is_past_its_peak(jar) { break }
-      if starter.is_ripe(jar) { ripe.push(Fed { method, times, jar }) }
-    }
-  }
-
-  ripe.min_by(fed => {
-    leeway = @openings.leeway(:feed, fed.times.feed) else panic("the feeding fits")
-    penalty.of_starter(fed.jar) + penalty.of_window(:feed, leeway.earlier + leeway.later)
-  })
-}
-
 // Tries each way to get a mixed dough to the oven.
 fn Attempt.finish(self, batch: Batch, jar: Dough, mixed: Progress, edit outcome: Outcome) {
   proved require [Task.shape, :chill, :bake].all(task => @awaits(mixed, task, batch))
-  proved require @is_about(batch) and @begins(mixed.times) and @can_fold_by(mixed.next_task_from)
-  proved require @can_mix(batch, mixed.times) and outcome.is_sound(@request)
+  proved require @is_about(batch)
+    and @begins(batch, mixed.times)
+    and @can_fold_by(mixed.next_task_from)
+  proved require outcome.is_sound(@request)
   claim outcome.is_sound(@request)
 
   so_far = penalty.of_method(batch.method) + penalty.of_starter(jar)

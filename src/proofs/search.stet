@@ -37,23 +37,11 @@ spec fn Attempt.is_about(self, batch: Batch) -> Bool {
     and plan.can_measure_water(@request, batch.method)
 }
 
-spec fn Attempt.can_feed(self, fed: Fed) -> Bool {
-  fed.method.cold_rest == @routine.cold_rest
-    and fed.times == Times { ..@request.parked_times(), feed: fed.times.feed, mix: @mix }
-    and @begins(fed.times)
-    and Batch.of(@request, fed.method) is some(batch)
-    and @can_mix(batch, fed.times)
-}
-
-spec fn Attempt.can_mix(self, batch: Batch, times: Times) -> Bool {
-  @request.done.has(:mix) or batch.is_ripe_at_mix(times)
-}
-
-spec fn Attempt.begins(self, times: Times) -> Bool {
+// The bake keeps every rule up to this attempt's mix.
+spec fn Attempt.begins(self, batch: Batch, times: Times) -> Bool {
   times.mix == @mix
-    and times.keep(@request.done)
-    and (@request.done.has(:mix) or times.feed + @routine.gap(:feed) <= @mix)
-    and @request.can_be_at(@routine, :feed, times.feed)
+    and feedings.is_fed_in_time(times, @request, @routine)
+    and feedings.can_mix(batch, times, @request)
 }
 
 spec fn Attempt.can_fold_by(self, at: Minute) -> Bool {
@@ -65,8 +53,7 @@ spec fn Attempt.lacks_only_folds(self, batch: Batch, times: Times) -> Bool {
   shaped = times.shape + @routine.gap(:shape)
   chilled = times.chill + @routine.gap(:chill)
   @is_about(batch)
-    and @begins(times)
-    and @can_mix(batch, times)
+    and @begins(batch, times)
     and @can_fold_by(min(times.shape, times.chill))
     and [Task.shape, :chill, :bake].all(task => @request.can_be_at(@routine, task, times.at(task)))
     and match @routine.cold_rest {
