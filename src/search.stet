@@ -7,6 +7,7 @@ import ./dough { Dough, Temperature, percent, step_minutes }
 import ./feedings
 import ./folds { Folds }
 import ./forecast { Batch, Forecast, Method, is_ready_to_bake, is_ready_to_shape }
+import ./grid { Grid }
 import ./kitchen { step_of }
 import ./obstacle { Obstacle }
 import ./openings { Openings }
@@ -14,7 +15,7 @@ import ./penalty
 import ./plan
 import ./request { Request }
 import ./schedule { ColdRest, Routine, Task, Times }
-import ./sieve { Mark, Mix }
+import ./sieve { Mark }
 
 part proofs/search
 
@@ -38,51 +39,37 @@ pub data Findings { drafts: List<Draft>, obstacle: Obstacle }
 pub fn search(request: Request, cold_rest: ColdRest) -> Findings {
   claim every draft in result.drafts { draft.is_sound(request) }
 
-  var findings = search_within(request, cold_rest, usual_patience, :some_marks)
-  available = request.ready.to - request.beginning()
-  if findings.drafts.is_empty() and available > usual_patience {
-    findings = search_within(request, cold_rest, available, :some_marks)
-  }
-
-  // A baker who has kept to a timetable must still get a plan, and the rest of that timetable may
-  // be the only one. This search skips hopeless doughs, so it doesn't learn what the obstacle is.
-  if findings.drafts.is_empty() and request.done.has(:feed) {
-    findings.drafts = search_within(request, cold_rest, available, :every_mark).drafts
-  }
-
-  findings
-}
-
-// Which five-minute marks are tried for the mix and the tasks after the folds.
-type Grid = some_marks | every_mark
-
-// Neither the starter nor the dough waits longer than `patience` for its next task.
-fn search_within(request: Request, cold_rest: ColdRest, patience: Minutes, grid: Grid) -> Findings {
-  claim every draft in result.drafts { draft.is_sound(request) }
-
-  routine = request.routine(cold_rest)
-  openings = Openings(request, routine)
+  openings = Openings(request, request.routine(cold_rest))
   if openings.next(:bake, openings.start) is none {
     return Findings { drafts: [], obstacle: :no_time_to_bake }
   }
 
   if not feedings.can_weigh(openings) { return Findings { drafts: [], obstacle: :unweighable } }
+  var findings = search_within(openings, usual_patience, :usual)
+  available = request.ready.to - request.beginning()
+  if findings.drafts.is_empty() and available > usual_patience {
+    findings = search_within(openings, available, :usual)
+  }
+
+  // The last resort skips hopeless doughs, so it doesn't learn what the obstacle is.
+  if findings.drafts.is_empty() and request.done.has(:feed) {
+    last_resort = grid.last_resort(openings, water_choices(request))
+    findings.drafts = search_within(openings, available, last_resort).drafts
+  }
+
+  findings
+}
+
+// Neither the starter nor the dough waits longer than `patience` for its next task.
+fn search_within(openings: Openings, patience: Minutes, grid: Grid) -> Findings {
+  proved require openings.routine == openings.request.routine(openings.routine.cold_rest)
+  claim every draft in result.drafts { draft.is_sound(openings.request) }
+
+  (request, routine) = (openings.request, openings.routine)
   last_chances = openings.last_chances()
-  mixes = mix_choices(openings, grid)
-  hopeful = if grid is :every_mark { hopeful_marks(openings, mixes) } else { none }
-  outcomes = parallel.map(mixes, mix => {
+  outcomes = parallel.map(grid.mixes(openings), mix => {
     spacings = folds.choices(openings, mix)
-    Attempt {
-      request,
-      openings,
-      routine,
-      patience,
-      grid,
-      hopeful,
-      last_chances,
-      mix,
-      folds: spacings,
-    }.run()
+    Attempt { request, openings, routine, patience, grid, last_chances, mix, folds: spacings }.run()
   })
 
   var obstacle = Obstacle.no_ripe_starter
@@ -91,48 +78,9 @@ fn search_within(request: Request, cold_rest: ColdRest, patience: Minutes, grid:
   Findings { drafts: drafts.sorted_by(draft => draft.penalty), obstacle }
 }
 
-fn mix_choices(openings: Openings, grid: Grid) -> List<Minute> {
-  claim every mix in result { openings.request.can_be_at(openings.routine, :mix, mix) }
-
-  if openings.routine.done.at(:mix) is some(mixed) { return [mixed] }
-  var mixes = List<Minute>()
-  for at in openings.start..openings.request.ready.to by step_minutes {
-    is_tried = match grid {
-      :some_marks => openings.is_worth_trying(:mix, at)
-      :every_mark => openings.fit(:mix, at)
-    }
-
-    if is_tried { mixes.push(at) }
-  }
-
-  mixes
-}
-
 fn water_choices(request: Request) -> List<Temperature> {
   if request.done.water is some(water) { return [water] }
   waters.map(water => request.scale.as_shown(water))
-}
-
-// For a starter that's fed. Following each mark to the oven by itself would take minutes, unless
-// the dough is already shaped or chilled. Then it returns none, and all of them are tried.
-fn hopeful_marks(openings: Openings, mixes: [Minute]) -> Set<Mark>? {
-  (request, cold_rest) = (openings.request, openings.routine.cold_rest)
-  if request.done.is_past_folding() { return none }
-  batches = water_choices(request)
-    .filter_map(water => Batch.of(request, Method { build: none, water, cold_rest }))
-  doughs = parallel.map(batches, batch => mixes.filter_map(at => mix_at(openings, batch, at)))
-  Set.of(sieve.hopeful_marks(openings, try batches.first(), doughs))
-}
-
-fn mix_at(openings: Openings, batch: Batch, at: Minute) -> Mix? {
-  fed = try feedings.as_done(openings.request, batch, at)
-  soonest = try folds.choices(openings, at).first()
-  Mix {
-    at,
-    water: batch.method.water,
-    dough: batch.dough_at(fed.times, at),
-    rested: soonest.rested,
-  }
 }
 
 // The search from one mixing time.
@@ -141,8 +89,7 @@ type Attempt {
   openings: read Openings,
   routine: Routine,
   patience: Minutes,
-  grid: Grid,
-  hopeful: read Set<Mark>?,  // If it's given, no other marks are tried for shaping or chilling.
+  grid: read Grid,
   last_chances: Times,
   mix: Minute,
   folds: List<Folds>,
@@ -298,15 +245,13 @@ fn Attempt.chances(
       break
     }
 
-    if not (is_ready(dough) and @openings.fit(task, at) and @is_hopeful(batch, task, at)) {
-      continue
-    }
-
-    is_much_the_same = @grid is :some_marks
-      and chances.last() is some(previous)
+    if not (is_ready(dough) and @openings.fit(task, at)) { continue }
+    is_much_the_same = chances.last() is some(previous)
       and now - previous.now < hour
       and dough.proof - previous.dough.proof < 4 * percent
-    if is_much_the_same and not @openings.is_at_edge(task, at) { continue }
+    stands_out = not is_much_the_same or @openings.is_at_edge(task, at)
+    mark = Mark { mix: @mix, water: batch.method.water, task, at }
+    if not @grid.tries(mark, stands_out) { continue }
     var times = progress.times
     times.at(task) = at
     proof forecast.only_the_past_counts(batch, progress.times, times, step_of(now))
@@ -314,11 +259,6 @@ fn Attempt.chances(
   }
 
   chances
-}
-
-fn Attempt.is_hopeful(self, batch: Batch, task: Task, at: Minute) -> Bool {
-  hopeful = @hopeful else return true
-  task is :bake or hopeful.has(Mark { mix: @mix, water: batch.method.water, task, at })
 }
 
 fn Attempt.keep_if_best(

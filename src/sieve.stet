@@ -24,7 +24,7 @@ const jobs_per_grouping = 16
 
 // Takes the mixes for each water, from the first to the last. The marks are for the two tasks after
 // the folds, and neither may be done.
-pub fn hopeful_marks(openings: Openings, batch: Batch, mixes: [List<Mix>]) -> List<Mark> {
+pub fn good_marks(openings: Openings, batch: Batch, mixes: [List<Mix>]) -> List<Mark> {
   [first, second, ..] = batch.routine.tasks().filter(task => task is :shape | :chill | :bake)
     else panic("every dough is shaped and baked")
   (firsts, seconds) = (marks_for(openings, first), marks_for(openings, second))

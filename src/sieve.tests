@@ -26,7 +26,7 @@ fn Trial.sifted(self) -> Set<Mark> {
     Mix { at, water: batch.method.water, dough, rested: at + 90 }
   }))
 
-  Set.of(hopeful_marks(Openings(request, batches[0].routine), batches[0], mixes))
+  Set.of(good_marks(Openings(request, batches[0].routine), batches[0], mixes))
 }
 
 // Tries each mark in turn, with the second version of the forecast.
