@@ -1,11 +1,12 @@
 // Finds the most forgiving plan for each kind of cold rest.
 import parallel
+import ./attempt { Draft }
 import ./obstacle { Obstacle }
 import ./penalty
 import ./plan { Plan }
 import ./request { Request }
 import ./schedule { ColdRest, Windows }
-import ./search { Draft }
+import ./search
 import ./widen
 
 // Widening is slow, so only this many of the most promising drafts get it.

@@ -1,7 +1,7 @@
 // Why every draft keeps the rules: what's known of a bake after each stage of the search.
-part of search
+part of attempt
 
-spec fn Outcome.is_sound(self, request: Request) -> Bool {
+pub spec fn Outcome.is_sound(self, request: Request) -> Bool {
   if @best is some(draft) { draft.is_sound(request) }
 }
 
