@@ -104,59 +104,62 @@ fn Attempt.run(self) -> Outcome {
   outcome
 }
 
-// Tries each way to get a mixed dough to the oven.
+// Tries each way to get a mixed dough to the oven. `jar` is its starter as it was at the mix.
 fn Attempt.finish(self, batch: Batch, jar: Dough, mixed: Progress, edit outcome: Outcome) {
-  proved require [Task.shape, :chill, :bake].all(task => @awaits(mixed, task, batch))
-  proved require @is_about(batch)
-    and @begins(batch, mixed.times)
-    and @can_fold_by(mixed.next_task_from)
-  proved require outcome.is_sound(@request)
+  proved require @is_mixed(batch, mixed) and outcome.is_sound(@request)
+  claim outcome.is_sound(@request)
+
+  for bulk in @chill_if(:bulk, batch, mixed, edit outcome) {
+    invariant outcome.is_sound(@request)
+
+    @try_shaping(batch, jar, bulk, edit outcome)
+  }
+}
+
+fn Attempt.try_shaping(self, batch: Batch, jar: Dough, bulk: Progress, edit outcome: Outcome) {
+  proved require @can_shape_next(batch, bulk) and outcome.is_sound(@request)
   claim outcome.is_sound(@request)
 
   so_far = penalty.of_method(batch.method) + penalty.of_starter(jar)
-  for risen in @chill_if(:bulk, batch, mixed, edit outcome) {
+  for shaped in @chances(:shape, batch, bulk, edit outcome, is_ready_to_shape) {
     invariant outcome.is_sound(@request)
 
-    for shaped in @chances(:shape, batch, risen, edit outcome, is_ready_to_shape) {
+    if so_far + penalty.of_shaping(shaped.dough) >= outcome.to_beat() { continue }
+    for loaves in @chill_if(:shaped, batch, shaped, edit outcome) {
       invariant outcome.is_sound(@request)
 
-      if so_far + penalty.of_shaping(shaped.dough) >= outcome.to_beat() { continue }
-      for proofing in @chill_if(:shaped, batch, shaped, edit outcome) {
-        invariant outcome.is_sound(@request)
-
-        for baked in @chances(
-          :bake,
-          batch,
-          proofing,
-          edit outcome,
-          loaf => is_ready_to_bake(loaf, shaped.dough),
-        ) {
-          invariant outcome.is_sound(@request)
-
-          forecast = Forecast {
-            starter: jar,
-            at_shaping: shaped.dough,
-            first_load: baked.dough,
-            last_load: batch.ferment(
-              baked.dough,
-              baked.times,
-              baked.now,
-              batch.last_load(baked.times),
-            ),
-          }
-
-          if forecast.last_load.is_overproofed() {
-            outcome.reach(:overproofs)
-            break
-          }
-
-          @keep_if_best(batch, baked.times, forecast, edit outcome)
-        }
-      }
+      @try_baking(batch, jar, shaped.dough, loaves, edit outcome)
     }
   }
 }
 
+fn Attempt.try_baking(
+  self,
+  batch: Batch,
+  jar: Dough,
+  at_shaping: Dough,
+  loaves: Progress,
+  edit outcome: Outcome,
+) {
+  proved require @can_bake_next(batch, loaves) and outcome.is_sound(@request)
+  claim outcome.is_sound(@request)
+
+  bakes = @chances(:bake, batch, loaves, edit outcome, loaf => is_ready_to_bake(loaf, at_shaping))
+  for baked in bakes {
+    invariant outcome.is_sound(@request)
+
+    last_load = batch.ferment(baked.dough, baked.times, baked.now, batch.last_load(baked.times))
+    if last_load.is_overproofed() {
+      outcome.reach(:overproofs)
+      break
+    }
+
+    forecast = Forecast { starter: jar, at_shaping, first_load: baked.dough, last_load }
+    @keep_if_best(batch, baked.times, forecast, edit outcome)
+  }
+}
+
+// The chances to chill the dough, if that's this bake's cold rest. Otherwise it's left as it is.
 fn Attempt.chill_if(
   self,
   cold_rest: ColdRest,

@@ -48,19 +48,50 @@ spec fn Attempt.can_fold_by(self, at: Minute) -> Bool {
   @request.done.is_past_folding() or (@folds.size > 0 and @folds[0].rested <= at)
 }
 
-// All that's left is to place the folds, and there's room for them.
-spec fn Attempt.lacks_only_folds(self, batch: Batch, times: Times) -> Bool {
+// The dough has just been mixed.
+spec fn Attempt.is_mixed(self, batch: Batch, progress: Progress) -> Bool {
+  @is_about(batch)
+    and @begins(batch, progress.times)
+    and @can_fold_by(progress.next_task_from)
+    and [Task.shape, :chill, :bake].all(task => @awaits(progress, task, batch))
+}
+
+// It's as it was mixed, unless it has a cold rest in bulk, and then it's chilled.
+spec fn Attempt.can_shape_next(self, batch: Batch, progress: Progress) -> Bool {
+  if @routine.cold_rest is not :bulk { return @is_mixed(batch, progress) }
+  chill = progress.times.chill
+  @is_about(batch)
+    and @begins(batch, progress.times)
+    and @can_fold_by(chill)
+    and @request.can_be_at(@routine, :chill, chill)
+    and progress.next_task_from == chill + @routine.gap(:chill)
+    and [Task.shape, :bake].all(task => @awaits(progress, task, batch))
+}
+
+spec fn Attempt.can_bake_next(self, batch: Batch, progress: Progress) -> Bool {
+  @leads_to_oven(batch, progress.times, progress.next_task_from) and @awaits(progress, :bake, batch)
+}
+
+// The tasks before the bake keep every rule if it starts at `bake` or later, and there's room for
+// the folds.
+spec fn Attempt.leads_to_oven(self, batch: Batch, times: Times, bake: Minute) -> Bool {
   shaped = times.shape + @routine.gap(:shape)
   chilled = times.chill + @routine.gap(:chill)
   @is_about(batch)
     and @begins(batch, times)
     and @can_fold_by(min(times.shape, times.chill))
-    and [Task.shape, :chill, :bake].all(task => @request.can_be_at(@routine, task, times.at(task)))
+    and [Task.shape, :chill].all(task => @request.can_be_at(@routine, task, times.at(task)))
     and match @routine.cold_rest {
-      :skip => shaped <= times.bake
-      :shaped => (@request.done.has(:chill) or shaped <= times.chill) and chilled <= times.bake
-      :bulk => (@request.done.has(:shape) or chilled <= times.shape) and shaped <= times.bake
+      :skip => shaped <= bake
+      :shaped => (@request.done.has(:chill) or shaped <= times.chill) and chilled <= bake
+      :bulk => (@request.done.has(:shape) or chilled <= times.shape) and shaped <= bake
     }
+}
+
+// All that's left is to place the folds.
+spec fn Attempt.lacks_only_folds(self, batch: Batch, times: Times) -> Bool {
+  @leads_to_oven(batch, times, times.bake)
+    and @request.can_be_at(@routine, :bake, times.bake)
     and not batch.loaf_by(times, step_of(batch.last_load(times))).is_overproofed()
 }
 
