@@ -1,4 +1,6 @@
-// Follows many doughs at once, from one task to the next. They may have had it at different times.
+// Follows many doughs at once from one task to the next, so that sieve.stet can rule them all out
+// together. They may have had the task at different times, so each joins the Course as an Arrival.
+// From then on it stays within the Course's Spread, between a slowest dough and a fastest.
 import ./clock { Minute }
 import ./dough { Dough, Spread, most_proof }
 import ./forecast { Batch, Step, is_ready_to_bake, least_proof }
@@ -7,7 +9,7 @@ import ./schedule { Task, Times, preheat_minutes }
 
 part proofs/course
 
-// Doughs as they are just after the task.
+// Doughs that have the task at that time, as they are just after it.
 pub data Arrival { at: Minute, spread: Spread }
 
 // It has a spread for each step up to `until`, or until every dough has overproofed.
