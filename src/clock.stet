@@ -45,6 +45,11 @@ pub fn read_time(word: Str) -> Minutes? {
   if minutes < hour and time <= day { time } else { none }
 }
 
+// Reads "Sat" and "09:30", as a time in the first week.
+pub fn read_day_and_time(day_word: Str, time_word: Str) -> Minute? {
+  (try read_day(day_word)) * day + (try read_time(time_word))
+}
+
 // Reads "6h", "5h30m" or "90m".
 pub fn read_length(word: Str) -> Minutes? {
   (hours, some(rest)) = word.cut('h') else return read_minutes(word)

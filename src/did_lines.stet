@@ -1,19 +1,39 @@
 // Reads the `did` lines of a request file, which may come in any order.
-import ./clock { Minute, day, week }
+import ./clock { Minute, week }
 import ./done { Deed, Done, Misstep }
-import ./recipe { Feeding, Jarful, Recipe, Shortage }
-import ./request_file { Mistake }
+import ./recipe { Feeding, Jarful, Recipe, Shortage, read_grams }
 import ./thermometer { read_temperature }
 
 // `at` is a time of the week, as it's written.
 pub data DidLine { number: Int, name: Text, at: Minute, deed: Deed }
+
+// A line that can be read, but can't be true.
+pub data Untrue { line: Int, reason: Reason }
+
+pub type Reason =
+  | did_again(name: Text)
+  | same_time(other_line: Int)
+  | out_of_order(Misstep)
+  | too_little(Shortage)
+
+pub fn Reason.message(self) -> Text {
+  match self {
+    :did_again("fold") => "there are already two `did fold` lines"
+    :did_again(name) => "there's already a `did {name}` line"
+    :same_time(other) => "the `did` on line {other} has the same time"
+    :out_of_order(misstep) =>
+      "{misstep.message}. A `did` time is the latest such time at or before `start`"
+    :too_little(shortage) =>
+      "this `did feed` leaves {shortage.title} with under a gram of flour or water"
+  }
+}
 
 // Takes the words after `did`.
 pub fn read(number: Int, words: [Str]) -> DidLine? {
   [name, weekday, time, ..] = words else return none
   deed: Deed = match (name, words[3..]) {
     ("feed", ["with", seed, "starter", flour, "flour", water, "water"]) =>
-      :feed(Jarful { seed: try grams(seed), flour: try grams(flour), water: try grams(water) })
+      :feed(try read_jarful(seed, flour, water))
     ("mix", ["with", "water", "at", temperature]) => :mix((try read_temperature(temperature)).0)
     ("fold", []) => :fold
     ("shape", []) => :shape
@@ -21,16 +41,13 @@ pub fn read(number: Int, words: [Str]) -> DidLine? {
     else => return none
   }
 
-  DidLine {
-    number,
-    name,
-    at: (try clock.read_day(weekday)) * day + (try clock.read_time(time)),
-    deed,
-  }
+  DidLine { number, name, at: try clock.read_day_and_time(weekday, time), deed }
 }
 
 // There's no limit, since a weight that's too large is refused for what it leaves of the recipe.
-fn grams(word: Str) -> Int? { word.trim_suffix("g").parse_digits(10) }
+fn read_jarful(seed: Str, flour: Str, water: Str) -> Jarful? {
+  Jarful { seed: try read_grams(seed), flour: try read_grams(flour), water: try read_grams(water) }
+}
 
 // The latest such time at or before `start`.
 fn DidLine.time(self, start: Minute) -> Minute {
@@ -56,11 +73,11 @@ pub fn put_in_order(lines: [DidLine], start: Minute, recipe: Recipe, usual: Feed
   for i, line in lines {
     if lines[..i].count(other => other.name == line.name)
         >= (if line.deed is :fold { 2 } else { 1 }) {
-      fail Mistake.did_again(line.number, line.name)
+      fail Untrue { line: line.number, reason: :did_again(line.name) }
     }
 
     if lines[..i].first_where(other => other.time(start) == line.time(start)) is some(other) {
-      fail Mistake.same_time(line.number, other.number)
+      fail Untrue { line: line.number, reason: :same_time(other.number) }
     }
   }
 
@@ -70,12 +87,12 @@ pub fn put_in_order(lines: [DidLine], start: Minute, recipe: Recipe, usual: Feed
     invariant is_told_by(so_far, in_order[..i], start)
 
     so_far = so_far.then(line.deed, line.time(start)) catch Misstep(misstep) {
-      fail Mistake.out_of_order(line.number, misstep)
+      fail Untrue { line: line.number, reason: :out_of_order(misstep) }
     }
 
     if line.deed is :feed(jarful) {
       _ = recipe.weigh_around(jarful, usual) catch Shortage(shortage) {
-        fail Mistake.too_little(line.number, shortage)
+        fail Untrue { line: line.number, reason: :too_little(shortage) }
       }
     }
   }

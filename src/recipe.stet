@@ -5,6 +5,9 @@ pub type Grams = Int where 0 <= it <= 1_000_000
 pub type SomeGrams = Int where 1 <= it <= 1_000_000
 pub type Count = Int where 1 <= it <= 1_000_000
 
+// Reads "80g" or "80". The limits are the caller's.
+pub fn read_grams(word: Str) -> Int? { word.trim_suffix("g").parse_digits(10) }
+
 // The flour and the water are totals, which include what's in the starter.
 pub data Recipe { flour: SomeGrams, water: SomeGrams, salt: Grams, loaves: Count }
 

@@ -1,11 +1,10 @@
 // Reads a request from text that has one setting on each line, as example.txt does.
 import ./clock { Minute, Minutes, Period, day, week }
 import ./diary { Diary }
-import ./did_lines { DidLine }
-import ./done { Misstep }
+import ./did_lines { DidLine, Untrue }
 import ./dough { Temperature, degree }
 import ./kitchen { Kitchen, Reading }
-import ./recipe { Count, Feeding, Grams, Recipe, Shortage, SomeGrams, WeighingStep }
+import ./recipe { Count, Feeding, Grams, Recipe, SomeGrams, WeighingStep, read_grams }
 import ./request { Request }
 import ./starter { TimedRise }
 import ./thermometer { Scale, read_temperature }
@@ -35,10 +34,7 @@ pub type Mistake =
   | repeated(line: Int, setting: Setting)
   | missing(Setting)
   | impossible_rise
-  | did_again(line: Int, name: Text)
-  | same_time(line: Int, other_line: Int)
-  | out_of_order(line: Int, misstep: Misstep)
-  | too_little(line: Int, shortage: Shortage)
+  | untrue(Untrue)
 
 pub fn Mistake.message(self) -> Text {
   match self {
@@ -48,13 +44,7 @@ pub fn Mistake.message(self) -> Text {
     :repeated(line, setting) => "line {line}: there's already a `{setting.name}` line"
     :missing(setting) => "there's no `{setting.name}` line: add one like {setting.form}"
     :impossible_rise => "no starter doubles that fast at that temperature: check the `starter` line"
-    :did_again(line, "fold") => "line {line}: there are already two `did fold` lines"
-    :did_again(line, name) => "line {line}: there's already a `did {name}` line"
-    :same_time(line, other) => "line {line}: the `did` on line {other} has the same time"
-    :out_of_order(line, misstep) =>
-      "line {line}: {misstep.message}. A `did` time is the latest such time at or before `start`"
-    :too_little(line, shortage) =>
-      "line {line}: this `did feed` leaves {shortage.title} with under a gram of flour or water"
+    :untrue(did) => "line {did.line}: {did.reason.message()}"
   }
 }
 
@@ -107,7 +97,7 @@ fn Form.fill_in(edit self, line: Int, setting: Setting, words: [Str]) -> ()? {
   match (setting, words) {
     (:flour, [grams]) => @flour = try SomeGrams.of(try read_grams(grams))
     (:water, [grams]) => @water = try SomeGrams.of(try read_grams(grams))
-    (:salt, [grams]) => @salt = try read_grams(grams)
+    (:salt, [grams]) => @salt = try Grams.of(try read_grams(grams))
     (:loaves, [count]) => @loaves = try read_count(count)
     (:oven, ["holds", count]) => @oven_holds = try read_count(count)
     (:weigh, ["to", grams]) => @weigh_to = try WeighingStep.of(try read_grams(grams))
@@ -119,8 +109,7 @@ fn Form.fill_in(edit self, line: Int, setting: Setting, words: [Str]) -> ()? {
     (:kitchen, [temperature, "at", time]) =>
       try @add_reading(temperature, try clock.read_time(time))
     (:fridge, [temperature]) => @fridge = (try read_temperature(temperature)).0
-    (:start, [name, time]) =>
-      @start = (try clock.read_day(name)) * day + (try clock.read_time(time))
+    (:start, [name, time]) => @start = try clock.read_day_and_time(name, time)
     (:ready, _) => {
       [period] = try read_periods(words) else return none
       @ready = period
@@ -187,7 +176,10 @@ fn Form.finish(self) -> Request {
   if @readings.is_empty() { fail Mistake.missing(:kitchen) }
   start = @start else fail Mistake.missing(:start)
   ready = @ready else fail Mistake.missing(:ready)
-  done = did_lines.put_in_order(@did, start, recipe, rise.feeding)
+  done = did_lines.put_in_order(@did, start, recipe, rise.feeding) catch Untrue(untrue) {
+    fail Mistake.untrue(untrue)
+  }
+
   Request(
     recipe,
     oven_loads: @loaves.ceil_div(@oven_holds else @loaves),
@@ -201,8 +193,6 @@ fn Form.finish(self) -> Request {
     done,
   )
 }
-
-fn read_grams(word: Str) -> Grams? { Grams.of(try word.trim_suffix("g").parse_digits(10)) }
 
 fn read_count(word: Str) -> Count? { Count.of(try word.parse_digits(10)) }
 
