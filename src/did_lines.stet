@@ -1,25 +1,25 @@
 // Reads the `did` lines of a request file, which may come in any order.
 import ./clock { Minute, week }
-import ./done { Deed, Done, Misstep }
+import ./done { Deed, Done, Misstep, Verb }
 import ./recipe { Feeding, Jarful, Recipe, Shortage, read_grams }
 import ./thermometer { read_temperature }
 
 // `at` is a time of the week, as it's written.
-pub data DidLine { number: Int, name: Text, at: Minute, deed: Deed }
+pub data DidLine { number: Int, at: Minute, deed: Deed }
 
 // A line that can be read, but can't be true.
 pub data Untrue { line: Int, reason: Reason }
 
 pub type Reason =
-  | did_again(name: Text)
+  | did_again(Verb)
   | same_time(other_line: Int)
   | out_of_order(Misstep)
   | too_little(Shortage)
 
 pub fn Reason.message(self) -> Text {
   match self {
-    :did_again("fold") => "there are already two `did fold` lines"
-    :did_again(name) => "there's already a `did {name}` line"
+    :did_again(:fold) => "there are already two `did fold` lines"
+    :did_again(verb) => "there's already a `did {verb.name}` line"
     :same_time(other) => "the `did` on line {other} has the same time"
     :out_of_order(misstep) =>
       "{misstep.message}. A `did` time is the latest such time at or before `start`"
@@ -41,7 +41,7 @@ pub fn read(number: Int, words: [Str]) -> DidLine? {
     else => return none
   }
 
-  DidLine { number, name, at: try clock.read_day_and_time(weekday, time), deed }
+  DidLine { number, at: try clock.read_day_and_time(weekday, time), deed }
 }
 
 // There's no limit, since a weight that's too large is refused for what it leaves of the recipe.
@@ -70,17 +70,7 @@ pub spec fn is_told_by(done: Done, lines: [DidLine], start: Minute) -> Bool {
 pub fn put_in_order(lines: [DidLine], start: Minute, recipe: Recipe, usual: Feeding) -> Done {
   claim if succeeds { is_told_by(result, lines, start) }
 
-  for i, line in lines {
-    if lines[..i].count(other => other.name == line.name)
-        >= (if line.deed is :fold { 2 } else { 1 }) {
-      fail Untrue { line: line.number, reason: :did_again(line.name) }
-    }
-
-    if lines[..i].first_where(other => other.time(start) == line.time(start)) is some(other) {
-      fail Untrue { line: line.number, reason: :same_time(other.number) }
-    }
-  }
-
+  refuse_clashes(lines, start)
   in_order = lines.sorted_by(line => line.time(start))
   var so_far = done.nothing
   for i, line in in_order {
@@ -98,4 +88,18 @@ pub fn put_in_order(lines: [DidLine], start: Minute, recipe: Recipe, usual: Feed
   }
 
   so_far
+}
+
+// It goes by the order in the file, so that the later of two lines that clash is the one named.
+fn refuse_clashes(lines: [DidLine], start: Minute) {
+  for i, line in lines {
+    verb = line.deed.verb()
+    if lines[..i].count(other => other.deed.verb() == verb) >= verb.most {
+      fail Untrue { line: line.number, reason: :did_again(verb) }
+    }
+
+    if lines[..i].first_where(other => other.time(start) == line.time(start)) is some(other) {
+      fail Untrue { line: line.number, reason: :same_time(other.number) }
+    }
+  }
 }

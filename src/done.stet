@@ -6,6 +6,25 @@ import ./schedule { ColdRest, Task }
 
 pub type Deed = feed(Jarful) | mix(water: Temperature) | fold | shape | chill
 
+// The kinds of deed, and how many of each a bake can have.
+pub table Verb | most: Int {
+  feed         | 1
+  mix          | 1
+  fold         | 2
+  shape        | 1
+  chill        | 1
+}
+
+pub fn Deed.verb(self) -> Verb {
+  match self {
+    :feed(_) => :feed
+    :mix(_) => :mix
+    :fold => :fold
+    :shape => :shape
+    :chill => :chill
+  }
+}
+
 // When each task began. A wait may have been cut short, so only their order is sure.
 pub type Done {
   feed: Minute? = none,
@@ -67,15 +86,28 @@ pub spec fn Done.records(self, deed: Deed, at: Minute) -> Bool {
 
 // Why a deed can't come next.
 pub table Misstep | message: Str {
-  too_soon        | "it's no later than the task before it"
-  repeated        | "that task is already done"
   not_fed         | "there's no `did feed` before it"
   not_mixed       | "there's no `did mix` before it"
   late_fold       | "a fold can't come after `did shape` or `did chill`"
 }
 
-// Takes the deeds from the first to the last.
+// The task that a deed of that kind would be, if it came next.
+fn Done.task_for(self, verb: Verb) -> Task {
+  match verb {
+    :feed => :feed
+    :mix => :mix
+    :fold => if @has(:first_fold) { :second_fold } else { :first_fold }
+    :shape => :shape
+    :chill => :chill
+  }
+}
+
+// Takes the deeds from the first to the last. It's for the caller to refuse one too many of a kind,
+// or two at the same time, as did_lines.stet does.
 pub fn Done.then(self, deed: Deed, at: Minute) -> Done {
+  require not @has(@task_for(deed.verb()))
+  require Task.all.all(task => if @at(task) is some(earlier) { earlier < at } else { true })
+
   // It adds this deed, and no other, and changes nothing that was done before.
   claim if succeeds {
     every other: Deed {
@@ -85,18 +117,16 @@ pub fn Done.then(self, deed: Deed, at: Minute) -> Done {
     }
   }
 
-  if Task.all.any(task => @at(task) is some(earlier) and earlier >= at) { fail Misstep.too_soon }
   if deed is not :feed(_) and not @has(:feed) { fail Misstep.not_fed }
   if deed is :fold | :shape | :chill and not @has(:mix) { fail Misstep.not_mixed }
   match deed {
-    :feed(jarful) if not @has(:feed) => Done { ..self, feed: at, jarful }
-    :mix(water) if not @has(:mix) => Done { ..self, mix: at, water }
+    :feed(jarful) => Done { ..self, feed: at, jarful }
+    :mix(water) => Done { ..self, mix: at, water }
     :fold if @is_past_folding() => fail Misstep.late_fold
-    :fold if not @has(:first_fold) => Done { ..self, first_fold: at }
-    :fold if not @has(:second_fold) => Done { ..self, second_fold: at }
-    :shape if not @has(:shape) => Done { ..self, shape: at }
-    :chill if not @has(:chill) => Done { ..self, chill: at }
-    else => fail Misstep.repeated
+    :fold if @has(:first_fold) => Done { ..self, second_fold: at }
+    :fold => Done { ..self, first_fold: at }
+    :shape => Done { ..self, shape: at }
+    :chill => Done { ..self, chill: at }
   }
 }
 
