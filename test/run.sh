@@ -34,3 +34,9 @@ expect_text err 'no such file or folder'
 
 expect_exit 0 "$PROGRAM" --help
 expect_text out usage
+
+# README.md gives these exit codes for output that's lost.
+if [ -w /dev/full ]; then
+  expect_exit 3 sh -c '"$PROGRAM" --example > /dev/full'
+  expect_exit 101 sh -c '"$PROGRAM" --help > /dev/full'
+fi
