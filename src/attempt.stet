@@ -181,8 +181,8 @@ fn Attempt.chill_if(
 }
 
 // Lets the dough ferment, and lists the times for the next task that differ enough to be worth
-// trying.
-fn Attempt.chances(
+// trying. It's the search's hottest loop, and is inline so that it's compiled for each task.
+inline fn Attempt.chances(
   self,
   task: Task,
   batch: Batch,
@@ -215,11 +215,12 @@ fn Attempt.chances(
       break
     }
 
-    if not (is_ready(dough) and @openings.fit(task, at)) { continue }
+    if not is_ready(dough) { continue }
+    leeway = @openings.leeway(task, at) else continue
     is_much_the_same = chances.last() is some(previous)
       and now - previous.now < hour
       and dough.proof - previous.dough.proof < 4 * percent
-    stands_out = not is_much_the_same or @openings.is_at_edge(task, at)
+    stands_out = not is_much_the_same or leeway.is_at_edge()
     mark = Mark { mix: @mix, water: batch.method.water, task, at }
     if not @grid.tries(mark, stands_out) { continue }
     var times = progress.times

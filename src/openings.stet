@@ -45,6 +45,9 @@ pub fn Openings.new(request: Request, routine: Routine) -> Openings {
 // How much earlier and later a task could start.
 pub data Leeway { earlier: Minutes, later: Minutes }
 
+// Whether it's the task's first or last chance for a while.
+pub fn Leeway.is_at_edge(self) -> Bool { min(@earlier, @later) < step_minutes }
+
 // Returns none if the task can't start at that step's first minute.
 pub fn Openings.leeway(self, task: Task, at: Minute) -> Leeway? {
   claim if result is not none { @request.permits(@routine, task, at) }
@@ -88,12 +91,7 @@ pub fn Openings.last_chances(self) -> Times {
   times
 }
 
-// Whether this is the first or the last chance for a while.
-pub fn Openings.is_at_edge(self, task: Task, at: Minute) -> Bool {
-  @leeway(task, at) is some(leeway) and min(leeway.earlier, leeway.later) < step_minutes
-}
-
-// The usual search feeds and mixes only at such an edge, or on a half hour.
+// The usual search feeds and mixes only at the edge of a free stretch, or on a half hour.
 pub fn Openings.is_worth_trying(self, task: Task, at: Minute) -> Bool {
-  @is_at_edge(task, at) or (at % 30 == 0 and @fit(task, at))
+  @leeway(task, at) is some(leeway) and (leeway.is_at_edge() or at % 30 == 0)
 }

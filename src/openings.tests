@@ -5,8 +5,8 @@ const routine = Routine { cold_rest: :shaped, oven_loads: 2 }
 test "a task can move about within its stretch of free time" {
   openings = Openings(example_with([]), routine)
   expect openings.leeway(:mix, at("Sat 09:00")) == Leeway { earlier: 120, later: 130 }
-  expect openings.is_at_edge(:mix, at("Sat 11:10"))
-    and not openings.is_at_edge(:mix, at("Sat 11:05"))
+  expect openings.leeway(:mix, at("Sat 11:10"))?.is_at_edge() == true
+  expect openings.leeway(:mix, at("Sat 11:05"))?.is_at_edge() == false
   expect openings.next(:mix, at("Sat 11:15")) == at("Sat 15:00")
 }
 
