@@ -56,7 +56,7 @@ proof fn gas_is_monotonic(a: Dough, a_leak: Dough, b: Dough, b_leak: Dough, lump
   // The leak grows with the wear and with the pace, and what's kept shrinks with the leak.
   (a_wear, b_wear) = (a_leak.proof * a_leak.proof / whole, b_leak.proof * b_leak.proof / whole)
   product_is_monotonic(b_leak.proof, a_leak.proof, b_leak.proof, a_leak.proof)
-  product_is_monotonic(b_wear, a_wear, b_rate, a_rate)
+  product_is_monotonic(b_wear, a_wear, b_rate, a_rate)  // the wear times the pace
   product_is_monotonic(
     a.gas,
     b.gas,
